@@ -1,0 +1,58 @@
+// The part of a form that has been explored. It's built breadth first, and uses no port.
+
+import ./form { Click, State }
+
+// How a state was first reached.
+type Arrival { from: Size, action: Text }
+
+// A state's id is its position in `states`, and the start's is 0. States are explored in that
+// order, so those that have no entry in `links` yet are the search's queue.
+pub type Chart {
+  pub readonly states: Set<State>,
+  // The ids that each explored state leads to, one for each of its actions.
+  pub readonly links: List<List<Size>>,
+  // One for each state. Only the start has none.
+  arrivals: List<Arrival?>,
+}
+
+pub fn Chart.new(start: State) -> Chart {
+  Chart { states: Set.of([start]), links: [], arrivals: [none] }
+}
+
+// Returns the state to explore next, or none if they've all been explored.
+pub fn Chart.next_in_line(self) -> read State? {
+  if @links.size < @states.size { @states.key_at(@links.size) } else { none }
+}
+
+// Records all the clicks that can be made in the state that's next in line.
+pub fn Chart.record(edit self, clicks: [Click]) {
+  require @links.size < @states.size
+
+  from = @links.size
+  var targets = List<Size>()
+  for click in clicks {
+    if @states.position(click.state) is some(id) {
+      targets.push(id)
+    } else {
+      targets.push(@states.size)
+      @states.add(click.state)
+      @arrivals.push(Arrival { from, action: click.action })
+    }
+  }
+
+  @links.push(targets)
+}
+
+// Returns a shortest list of clicks that leads from the start to a state.
+pub fn Chart.clicks_to(self, id: Size) -> List<Click> {
+  require id < @states.size
+
+  var clicks = List<Click>(), at = id
+  while @arrivals[at] is some(arrival) {
+    clicks.push(Click { action: arrival.action, state: @states.key_at(at) })
+    at = arrival.from
+  }
+
+  clicks.reverse()
+  clicks
+}

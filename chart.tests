@@ -1,0 +1,40 @@
+fn on(screen: Str) -> State { State { screen, saved: [], is_ending: false } }
+
+fn click(action: Str, screen: Str) -> Click { Click { action, state: on(screen) } }
+
+test "states wait their turn in the order that they were found" {
+  var chart = Chart.new(on("a"))
+  expect chart.next_in_line() == on("a")
+  chart.record([click("left", "b"), click("right", "c")])
+  expect chart.next_in_line() == on("b")
+  chart.record([click("on", "d")])
+  expect chart.next_in_line() == on("c")
+  chart.record([])
+  expect chart.next_in_line() == on("d")
+  chart.record([])
+  expect chart.next_in_line() is none
+}
+
+test "a repeated state is recognized" {
+  var chart = Chart.new(on("a"))
+  chart.record([click("stay", "a"), click("yes", "b"), click("no", "b")])
+  chart.record([click("back", "a")])
+  expect chart.links == [[0, 1, 1], [0]]
+  expect chart.next_in_line() is none
+}
+
+test "states that differ in any field are different" {
+  others = [on("b"), State { ..on("a"), saved: [0] }, State { ..on("a"), is_ending: true }]
+  var chart = Chart.new(on("a"))
+  chart.record(others.map(state => Click { action: "go", state }))
+  expect chart.links == [[1, 2, 3]]
+}
+
+test "the way to a state is the first of the shortest" {
+  var chart = Chart.new(on("a"))
+  chart.record([click("detour", "b"), click("direct", "c"), click("also direct", "c")])
+  chart.record([click("on", "c")])
+  chart.record([click("last", "d")])
+  expect chart.clicks_to(0) == []
+  expect chart.clicks_to(3) == [click("direct", "c"), click("last", "d")]
+}
