@@ -13,3 +13,19 @@ pub data State {
 
 // An action, and the state that follows it.
 pub data Click { action: Text, state: State }
+
+// The form's own logic, which the caller provides. Its answers have to depend only on the
+// arguments.
+pub port Form {
+  // Lists sample actions for a state, such as "answer: yes" or "back". Only these are tried.
+  actions(state: State) readonly -> List<Text>
+
+  // Returns the state that follows one of those actions. If the form refuses the action, return the
+  // same state.
+  next(state: State, action: Str) readonly -> State
+}
+
+// Tries each of a state's actions.
+pub fn clicks_from(state: State) -> List<Click> {
+  Form.actions(state).map(action => Click { action, state: Form.next(state, action) })
+}

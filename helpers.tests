@@ -1,0 +1,36 @@
+// A form for tests, written as a list of arrows.
+
+import ./form { Form, State }
+
+// An action that leads from one named state to another.
+pub data Arrow { from: Text, action: Text, to: Text }
+
+pub type ArrowForm { pub arrows: List<Arrow> }
+
+// Reads lines such as "home start question", each of which is an arrow.
+pub fn ArrowForm.new(lines: [Str]) -> ArrowForm {
+  ArrowForm {
+    arrows: lines.map(line => {
+      [from, action, to] = line.words().list() else panic("an arrow has three words")
+      Arrow { from, action, to }
+    }),
+  }
+}
+
+pub ArrowForm is Form {
+  fn actions(self, state: State) -> List<Text> {
+    @arrows.filter(arrow => named(arrow.from) == state).map(arrow => arrow.action)
+  }
+
+  fn next(self, state: State, action: Str) -> State {
+    arrow = @arrows.first_where(each => named(each.from) == state and each.action == action)
+      else panic("only an action that the form offers is tried")
+    named(arrow.to)
+  }
+}
+
+// "pay/2" is a state on the screen "pay", and any state on the screen "done" is an ending.
+pub fn named(name: Str) -> State {
+  (screen, _) = name.cut('/')
+  State { screen, saved: copy name.bytes, is_ending: screen == "done" }
+}
