@@ -2,6 +2,7 @@
 
 import ./chart { Chart }
 import ./form { State }
+import ./routes { Diverged, Route }
 import ./verdicts { Verdict }
 
 // The states that a search found, with a verdict for each.
@@ -39,4 +40,16 @@ export fn Exploration.states_with(self, verdict: Verdict) -> List<State> {
   }
 
   states
+}
+
+// Returns a shortest route to a state, or none if the search didn't find that state. The route is
+// replayed through the form first.
+export fn Exploration.route_to(self, state: State) -> Route? fails Diverged {
+  @replayed_route(try @chart.states.position(state))
+}
+
+fn Exploration.replayed_route(self, id: Size) -> Route {
+  route = Route { start: @chart.states.key_at(0), clicks: @chart.clicks_to(id) }
+  routes.replay(route)
+  route
 }

@@ -48,3 +48,19 @@ test "an ending that's still in line counts" with Form = ArrowForm(["a on b", "a
 test "nothing after an ending is explored" with Form = ArrowForm(["a on done", "done on survey"]) {
   expect explore(named("a"), 100).verdict_of(named("survey")) is none
 }
+
+fn actions_of(route: Route) -> List<Text> { route.clicks.map(click => click.action) }
+
+test "there's a route to each state that was found" with Form = stranding_form() {
+  found = explore(named("home"), 100)
+  route = found.route_to(named("check")) else panic("it was found")
+  expect route.start == named("home") and actions_of(route) == ["start", "back", "start"]
+  expect found.route_to(named("home")) == Route { start: named("home"), clicks: [] }
+  expect found.route_to(named("elsewhere")) is none
+}
+
+test "a route that doesn't replay is never returned" with Form = stranding_form() {
+  found = explore(named("home"), 100)
+  Form.next.answer_next(named("maintenance"))
+  expect found.route_to(named("check")) fails Diverged { at: 0, .. }
+}

@@ -1,0 +1,40 @@
+// Click sequences, and replaying them through the form.
+
+import ./form { Click, Form, State }
+
+// A state to start in, and the clicks to make from there.
+pub data Route { start: State, clicks: List<Click> }
+
+// A route didn't replay. Either the form has changed, or it depends on something that isn't in its
+// states, and then no verdict about it can be trusted.
+pub data Diverged {
+  route: Route,
+  // The position in the route of the first click that went differently, counting from 0.
+  at: Size,
+  // Where that click led this time, or none if its action wasn't offered.
+  reached: State?,
+}
+
+Diverged is Shown {
+  fn text(self) -> Text {
+    what = if @reached is some(state) {
+      "led to a different state, on \"{state.screen}\""
+    } else {
+      "isn't offered"
+    }
+
+    "a route didn't replay: click {@at + 1} {what}"
+  }
+}
+
+// Makes a route's clicks again. Fails unless each one is offered, and leads to the very state that
+// the route has for it.
+export fn replay(route: Route) fails Diverged {
+  for at, click in route.clicks {
+    state = if at == 0 { route.start } else { route.clicks[at - 1].state }
+    if not Form.actions(state).has(click.action) { fail Diverged { route, at, reached: none } }
+
+    reached = Form.next(state, click.action)
+    if reached != click.state { fail Diverged { route, at, reached } }
+  }
+}

@@ -1,0 +1,36 @@
+import ./helpers { ArrowForm, named }
+
+fn recorded() -> Route {
+  Route {
+    start: named("a"),
+    clicks: [
+      Click { action: "on", state: named("b") },
+      Click { action: "on", state: named("c/1") },
+    ],
+  }
+}
+
+test "a route replays on the form that it came from" with Form = ArrowForm(["a on b", "b on c/1"]) {
+  expect replay(recorded()) succeeds
+}
+
+test "the same screen with other answers isn't enough"
+    with Form = ArrowForm(["a on b", "b on c/2"]) {
+  expect replay(recorded()) fails Diverged { at: 1, reached: some(State { screen: "c", .. }), .. }
+}
+
+test "a route that strays and comes back diverges" with Form = ArrowForm(["a on x", "x on c/1"]) {
+  expect replay(recorded()) fails Diverged { at: 0, reached: some(State { screen: "x", .. }), .. }
+}
+
+test "an action that isn't offered isn't tried" with Form = ArrowForm(["a on b", "b back a"]) {
+  expect replay(recorded()) fails Diverged { at: 1, reached: none, .. }
+  expect Form.next.calls.size == 1
+}
+
+test "the message counts clicks from 1" {
+  refused = Diverged { route: recorded(), at: 1, reached: none }
+  strayed = Diverged { ..refused, reached: named("x") }
+  expect "{refused}" == "a route didn't replay: click 2 isn't offered"
+  expect "{strayed}" == `a route didn't replay: click 2 led to a different state, on "x"`
+}
