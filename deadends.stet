@@ -2,6 +2,7 @@
 
 import ./chart { Chart }
 import ./form { State }
+import ./report { Finding, Report }
 import ./routes { Diverged, Route }
 import ./verdicts { Verdict }
 
@@ -25,6 +26,16 @@ export fn explore(start: State, budget: u64) -> Exploration {
 
   is_ending = chart.states.map(state => state.is_ending)
   Exploration { verdicts: verdicts.judge(chart.links, is_ending), chart }
+}
+
+// Sums up the problems by screen. `screens` lists those that a person is meant to be able to reach.
+// Each route is replayed through the form first.
+export fn Exploration.report(self, screens: [Text]) -> Report fails Diverged {
+  traps = @findings(:trap)
+  unknown = @findings(:unknown)
+  unreached_screens = @unreached(screens)
+  outcome = report.outcome_for(traps.size > 0, unknown.size > 0, unreached_screens.size > 0)
+  Report { outcome, state_count: @chart.states.size, traps, unknown, unreached_screens }
 }
 
 // Returns a state's verdict, or none if the search didn't find that state.
@@ -52,4 +63,42 @@ fn Exploration.replayed_route(self, id: Size) -> Route {
   route = Route { start: @chart.states.key_at(0), clicks: @chart.clicks_to(id) }
   routes.replay(route)
   route
+}
+
+// The states on one screen that have the same verdict.
+type Group { nearest: Size, count: Size }
+
+fn Exploration.findings(self, verdict: Verdict) -> List<Finding> {
+  // Ids are in order of distance from the start, so a group's first is its nearest.
+  var groups = Map<Text, Group>()
+  for id, given in @verdicts {
+    if given != verdict { continue }
+    groups.get_or_insert(@chart.states.key_at(id).screen, Group {
+      nearest: id,
+      count: 0,
+    }).count += 1
+  }
+
+  groups.map((screen, group) => {
+    route = @replayed_route(group.nearest)
+    Finding {
+      screen,
+      state_count: group.count,
+      turning_point: @turning_point(route, verdict),
+      route,
+    }
+  })
+}
+
+fn Exploration.turning_point(self, route: Route, verdict: Verdict) -> Size {
+  if @verdict_of(route.start) == verdict { return 0 }
+  at = route.clicks.find_where(click => @verdict_of(click.state) == verdict)
+    else panic("a finding's route ends in a state with its verdict")
+  at + 1
+}
+
+fn Exploration.unreached(self, screens: [Text]) -> List<Text> {
+  var reached = Set<Text>()
+  for state in @chart.states { reached.add(state.screen) }
+  Set.of(screens).keys().filter(screen => not reached.has(screen))
 }

@@ -64,3 +64,48 @@ test "a route that doesn't replay is never returned" with Form = stranding_form(
   Form.next.answer_next(named("maintenance"))
   expect found.route_to(named("check")) fails Diverged { at: 0, .. }
 }
+
+test "a report has the shortest way to each screen with a trap" with Form = stranding_form() {
+  summary = explore(named("home"), 100).report(["home", "rent", "check", "done"])
+  expect summary.outcome == :failed and summary.state_count == 5
+  expect summary.unknown == [] and summary.unreached_screens == []
+
+  [first, second] = summary.traps else panic("two screens have traps")
+  expect first.screen == "home" and actions_of(first.route) == ["start", "back"]
+  expect second.screen == "check" and actions_of(second.route) == ["start", "back", "start"]
+  expect first.turning_point == 2 and second.turning_point == 2
+}
+
+test "a screen's traps share a finding" with Form = ArrowForm(["a/1 on a/2", "a/2 on a/3"]) {
+  route = Route { start: named("a/1"), clicks: [] }
+  expect explore(named("a/1"), 100).report([]).traps
+    == [Finding { screen: "a", state_count: 3, route, turning_point: 0 }]
+}
+
+test "an unreached screen fails a form" with Form = ArrowForm(["a on done", "lost on done"]) {
+  found = explore(named("a"), 100)
+  expect found.report(["a", "done"]).outcome == :passed
+
+  summary = found.report(["lost", "a", "gone", "lost"])
+  expect summary.outcome == :failed and summary.unreached_screens == ["lost", "gone"]
+}
+
+test "a short budget is inconclusive" with Form = stranding_form() {
+  summary = explore(named("home"), 2).report(["check"])
+  expect summary.outcome == :inconclusive and summary.traps == []
+  expect summary.unknown.map(finding => finding.screen) == ["home"]
+  expect summary.unreached_screens == ["check"]
+}
+
+test "a trap fails a form on any budget" with Form = ArrowForm(["a left b", "a right c"]) {
+  summary = explore(named("a"), 2).report([])
+  expect summary.outcome == :failed
+  expect summary.traps.map(finding => finding.screen) == ["b"]
+  expect summary.unknown.map(finding => finding.screen) == ["a", "c"]
+}
+
+test "there's no report if a route doesn't replay" with Form = stranding_form() {
+  found = explore(named("home"), 100)
+  Form.actions.answer_next([])
+  expect found.report([]) fails Diverged { at: 0, reached: none, .. }
+}

@@ -1,0 +1,44 @@
+// What a search has to tell the form's authors.
+
+import ./routes { Route }
+
+// The result of a search, in a word.
+pub type Outcome =
+  // Every reachable state was explored and can finish, and every listed screen was reached.
+  | passed
+  // There's a trap, or everything was explored and a listed screen wasn't reached.
+  | failed
+  // No trap was found, but the budget ran out.
+  | inconclusive
+
+// The states on one screen that have the same verdict.
+pub data Finding {
+  screen: Text,
+  // How many there are. The screen may have other states, with other verdicts.
+  state_count: Size,
+  // A shortest route to any of them.
+  route: Route,
+  // How many of the route's clicks it takes to first reach a state with this verdict. For a trap,
+  // the last of those is the click that strands the person.
+  turning_point: Size,
+}
+
+// The problems that a search found. Findings with shorter routes come first.
+pub data Report {
+  outcome: Outcome,
+  // How many different states were found.
+  state_count: Size,
+  traps: List<Finding>,
+  // This is empty exactly when every reachable state was explored.
+  unknown: List<Finding>,
+  // The listed screens that no state was on. If any state is unknown, a larger budget may reach
+  // them.
+  unreached_screens: List<Text>,
+}
+
+pub table outcome_for(has_trap: Bool, has_unknown: Bool, has_unreached: Bool) -> Outcome {
+  true  | _     | _     => :failed
+  false | true  | _     => :inconclusive
+  false | false | true  => :failed
+  false | false | false => :passed
+}
