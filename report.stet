@@ -21,7 +21,7 @@ pub data Finding {
   // How many of the route's clicks it takes to first reach a state with this verdict. For a trap,
   // the last of those is the click that strands the person.
   turning_point: Size,
-}
+} where turning_point <= route.clicks.size
 
 // The problems that a search found. Findings with shorter routes come first.
 pub data Report {
@@ -41,4 +41,35 @@ pub table outcome_for(has_trap: Bool, has_unknown: Bool, has_unreached: Bool) ->
   false | true  | _     => :inconclusive
   false | false | true  => :failed
   false | false | false => :passed
+}
+
+Report is Shown {
+  fn text(self) -> Text {
+    var lines: List<Text> = ["{@outcome}: found {@state_count.with_noun("state", "states")}"]
+    for finding in @traps {
+      lines.append(finding.lines("Trap", "no way to finish from here on"))
+    }
+
+    for finding in @unknown {
+      lines.append(finding.lines("Unknown", "no known way to finish"))
+    }
+
+    if not @unreached_screens.is_empty() {
+      heading = if @unknown.is_empty() { "Never reached" } else { "Not reached within the budget" }
+      lines.extend(["", "{heading}: {@unreached_screens.join(", ")}"])
+    }
+
+    lines.join("\n")
+  }
+}
+
+// Writes a heading and the route, with `warning` beside the turning point.
+fn Finding.lines(self, heading: Str, warning: Str) -> List<Text> {
+  var steps: List<Text> = ["  start on {@route.start.screen}"]
+  for at, click in @route.clicks {
+    steps.push("  {at + 1}. {click.action} -> {click.state.screen}")
+  }
+
+  steps[@turning_point].add("  ({warning})")
+  ["", "{heading} on {@screen} ({@state_count.with_noun("state", "states")}):"] + steps
 }

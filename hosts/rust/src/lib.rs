@@ -2,16 +2,19 @@
 use stet_deadends::{stet::BoxError, Form, State};
 
 /// Every screen that an applicant is meant to be able to see.
-pub const SCREENS: &[&str] = &[
-    "home",
-    "rent",
-    "mortgage",
-    "landlord",
-    "evidence",
-    "check",
-    "submitted",
-    "not_eligible",
-];
+pub fn screens() -> Vec<String> {
+    let screens = [
+        "home",
+        "rent",
+        "mortgage",
+        "landlord",
+        "evidence",
+        "check",
+        "submitted",
+        "not_eligible",
+    ];
+    screens.map(String::from).into()
+}
 
 #[derive(Clone, Copy, PartialEq)]
 pub enum Portal {

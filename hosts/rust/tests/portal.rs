@@ -1,5 +1,7 @@
-use portal::{start, Portal};
-use stet_deadends::{explore, stet::BoxError, State, Verdict};
+use std::cell::Cell;
+
+use portal::{screens, start, Portal};
+use stet_deadends::{explore, replay, stet, stet::BoxError, Form, Outcome, State, Verdict};
 
 #[test]
 fn the_faulty_portal_strands_people_on_four_screens() -> Result<(), BoxError> {
@@ -21,6 +23,10 @@ fn everyone_can_finish_the_mended_portal() -> Result<(), BoxError> {
     let found = explore(&start(), u64::MAX, &Portal::Mended)?;
     assert_eq!(found.states_with(Verdict::Trap)?, []);
     assert_eq!(found.states_with(Verdict::Unknown)?, []);
+    assert_eq!(
+        found.report(&screens(), &Portal::Mended)?.outcome,
+        Outcome::Passed
+    );
     Ok(())
 }
 
@@ -37,4 +43,76 @@ fn an_error_in_the_form_comes_back_to_the_caller() {
         error.cause.unwrap().to_string(),
         "the saved answers are cut short"
     );
+}
+
+#[test]
+fn the_report_shows_both_mistakes() -> Result<(), BoxError> {
+    let report = explore(&start(), 1_000, &Portal::Faulty)?.report(&screens(), &Portal::Faulty)?;
+    assert_eq!(report.outcome, Outcome::Failed);
+    assert_eq!(report.unreached_screens, ["landlord"]);
+
+    let nearest = &report.traps[0];
+    let actions: Vec<_> = nearest
+        .route
+        .clicks
+        .iter()
+        .map(|click| &click.action)
+        .collect();
+    assert_eq!(
+        actions,
+        ["rent", "enter 650", "upload", "change home", "own"]
+    );
+    assert_eq!(nearest.turning_point, 5);
+
+    for trap in &report.traps {
+        replay(&trap.route, &Portal::Faulty)?;
+        assert!(matches!(
+            replay(&trap.route, &Portal::Mended),
+            Err(stet::Error::Failed(_))
+        ));
+    }
+    Ok(())
+}
+
+#[test]
+fn no_budget_passes_the_faulty_portal_or_fails_the_mended_one() -> Result<(), BoxError> {
+    for budget in 0..50 {
+        let outcome = |form: Portal| -> Result<Outcome, BoxError> {
+            Ok(explore(&start(), budget, &form)?
+                .report(&screens(), &form)?
+                .outcome)
+        };
+        assert_ne!(outcome(Portal::Faulty)?, Outcome::Passed);
+        assert_ne!(outcome(Portal::Mended)?, Outcome::Failed);
+    }
+    Ok(())
+}
+
+/// Stamps each state with a count that it keeps to itself.
+struct Stamping(Cell<u8>);
+
+impl Form for Stamping {
+    fn actions(&self, _: State) -> Result<Vec<String>, BoxError> {
+        Ok(vec!["next".into()])
+    }
+
+    fn next(&self, _: State, _: String) -> Result<State, BoxError> {
+        self.0.set(self.0.get() + 1);
+        Ok(State {
+            screen: "stamped".into(),
+            saved: vec![self.0.get()],
+            is_ending: false,
+        })
+    }
+}
+
+#[test]
+fn a_form_with_hidden_state_gets_no_report() -> Result<(), BoxError> {
+    let form = Stamping(Cell::new(0));
+    let error = explore(&start(), 3, &form)?.report(&[], &form).unwrap_err();
+    assert_eq!(
+        error.to_string(),
+        r#"a route didn't replay: click 1 led to a different state, on "stamped""#
+    );
+    Ok(())
 }
