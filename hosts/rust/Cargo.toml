@@ -5,3 +5,7 @@ edition = "2021"
 
 [dependencies]
 stet_deadends = { path = "../../dist/rust" }
+
+# Without this, copying states in and out of the library is several times slower.
+[profile.dev]
+opt-level = 2
