@@ -1,6 +1,6 @@
 // Finds the states of an online form from which a person can never finish.
 
-import ./chart { Chart }
+import ./chart { Chart, stand_for }
 import ./form { State }
 import ./report { Finding, Report }
 import ./routes { Diverged, Route }
@@ -8,10 +8,34 @@ import ./verdicts { Verdict }
 
 // The states that a search found, with a verdict for each.
 pub type Exploration { chart: Chart, verdicts: List<Verdict> }
+  claim verdicts.are_right(
+    @verdicts,
+    @chart.links,
+    @chart.states.keys().map(state => state.is_ending),
+  )
 
 // Explores a form breadth first. `budget` is the most states whose actions are tried. Endings cost
 // nothing, since their actions never are.
 export fn explore(start: State, budget: u64) -> Exploration {
+  spec states = result.chart.states.keys()
+  spec links = result.chart.links
+  claim states[0] == start
+
+  // The links that the verdicts rest on are just what the form answered.
+  claim every id in 0..links.size {
+    if states[id].is_ending {
+      links[id].size == 0
+    } else {
+      any form.clicks_from(state) returned clicks {
+        state == states[id] and stand_for(links[id], clicks, states)
+      }
+    }
+  }
+
+  // It keeps to the budget, and only leaves a state open when that's used up.
+  claim form.clicks_from.calls.size <= budget
+  claim links.size == states.size or form.clicks_from.calls.size == budget
+
   var chart = Chart.new(start), budget_left = budget
   while chart.next_in_line() is some(state) {
     if state.is_ending {

@@ -27,5 +27,15 @@ pub port Form {
 
 // Tries each of a state's actions.
 pub fn clicks_from(state: State) -> List<Click> {
+  claim any Form.actions(asked) returned actions {
+    asked == state and actions == result.map(click => click.action)
+  }
+
+  claim every click in result {
+    any Form.next(from, action) returned reached {
+      from == state and action == click.action and reached == click.state
+    }
+  }
+
   Form.actions(state).map(action => Click { action, state: Form.next(state, action) })
 }

@@ -1,0 +1,103 @@
+// What it means for one state to lead to another, for claims to use. `links[id]` has the states
+// that are one click from state `id`. A state with no entry there is open.
+
+// Every link starts and ends at one of `count` states.
+pub spec fn fits(links: [List<Size>], count: Int) -> Bool {
+  links.size <= count and every from in 0..links.size {
+    every to in links[from] { to < count }
+  }
+}
+
+pub spec fn is_link(links: [List<Size>], from: Int, to: Int) -> Bool {
+  0 <= from < links.size and any target in links[from] { target == to }
+}
+
+// Exactly this many clicks lead from one state to the other.
+pub spec fn reaches_in(links: [List<Size>], from: Int, to: Int, clicks: Int) -> Bool {
+  if clicks <= 0 { return clicks == 0 and from == to }
+  0 <= from < links.size and any next in links[from] { reaches_in(links, next, to, clicks - 1) }
+}
+
+pub spec data Clicks { count: Int }
+
+// Some number of clicks, which may be 0, leads from one state to the other.
+pub spec fn reaches(links: [List<Size>], from: Int, to: Int) -> Bool {
+  any clicks: Clicks { reaches_in(links, from, to, clicks.count) }
+}
+
+// A state is one of the goals, or leads to one.
+pub spec fn reaches_goal(links: [List<Size>], is_goal: [Bool], from: Int) -> Bool {
+  any to in 0..is_goal.size { is_goal[to] and reaches(links, from, to) }
+}
+
+pub proof fn goal_reaches_itself(links: [List<Size>], is_goal: [Bool], id: Int) {
+  require 0 <= id < is_goal.size and is_goal[id]
+  claim reaches_goal(links, is_goal, id)
+
+  prove reaches_in(links, id, id, Clicks { count: 0 }.count)
+  prove reaches(links, id, id)
+}
+
+pub proof fn one_click_earlier(links: [List<Size>], is_goal: [Bool], from: Int, next: Int) {
+  require is_link(links, from, next), reaches_goal(links, is_goal, next)
+  claim reaches_goal(links, is_goal, from)
+
+  prove every to in 0..is_goal.size {
+    every clicks: Clicks {
+      if reaches_in(links, next, to, clicks.count) {
+        reaches_in(links, from, to, Clicks { count: clicks.count + 1 }.count)
+      }
+    }
+  }
+
+  prove every to in 0..is_goal.size {
+    if reaches(links, next, to) { reaches(links, from, to) }
+  }
+}
+
+// No link leads from an unmarked state to a marked one.
+pub spec fn is_sealed(links: [List<Size>], is_marked: [Bool]) -> Bool {
+  fits(links, is_marked.size) and every from in 0..links.size {
+    every to in links[from] { is_marked[from] or not is_marked[to] }
+  }
+}
+
+// Then no number of clicks does.
+pub proof fn stays_unmarked(
+  links: [List<Size>],
+  is_marked: [Bool],
+  from: Int,
+  to: Int,
+  clicks: Int,
+) {
+  require is_sealed(links, is_marked), 0 <= from < is_marked.size, 0 <= to < is_marked.size
+  claim if reaches_in(links, from, to, clicks) and is_marked[to] { is_marked[from] }
+  decreases max(clicks, 0)
+
+  if clicks > 0 and from < links.size {
+    prove every next in links[from] {
+      if reaches_in(links, next, to, clicks - 1) and is_marked[to] { is_marked[next] }
+    } by {
+      stays_unmarked(links, is_marked, next, to, clicks - 1)
+    }
+  }
+}
+
+pub proof fn marks_all(links: [List<Size>], is_goal: [Bool], is_marked: [Bool], from: Int) {
+  require is_sealed(links, is_marked), is_goal.size == is_marked.size, 0 <= from < is_goal.size
+  require every id in 0..is_goal.size {
+    if is_goal[id] { is_marked[id] }
+  }
+
+  claim if reaches_goal(links, is_goal, from) { is_marked[from] }
+
+  prove every to in 0..is_goal.size {
+    if is_goal[to] and reaches(links, from, to) { is_marked[from] }
+  } by {
+    prove every clicks: Clicks {
+      if reaches_in(links, from, to, clicks.count) { is_marked[from] }
+    } by {
+      stays_unmarked(links, is_marked, from, to, clicks.count)
+    }
+  }
+}
