@@ -1,7 +1,7 @@
 // The part of a form that has been explored. It's built breadth first, and uses no port.
 
 import ./form { Click, State }
-import ./reach { fits, is_link, reaches_in }
+import ./reach { fits, has_no_shortcut, is_link, reaches_in }
 
 // How a state was first reached.
 type Arrival { from: Size, action: Text }
@@ -14,13 +14,41 @@ pub type Chart {
   pub readonly links: List<List<Size>>,
   // One for each state. Only the start has none.
   arrivals: List<Arrival?>,
+  // How many clicks each state is from the start.
+  pub readonly depths: ProofOnly<List<Size>>,
 }
   claim 1 <= @states.size and fits(@links, @states.size)
+  claim @arrivals.size == @states.size and @depths.size == @states.size
+  claim are_arrivals(@arrivals, @depths, @links)
+  claim is_breadth_first(@depths, @links.size)
+  claim has_no_shortcut(@links, @depths)
+
+// Each state but the start was reached by a link from an earlier one, which is one click nearer.
+spec fn are_arrivals(arrivals: [Arrival?], depths: [Size], links: [List<Size>]) -> Bool {
+  arrivals.size == depths.size >= 1
+    and arrivals[0] is none
+    and depths[0] == 0
+    and every id in 1..arrivals.size {
+      arrivals[id] is some(arrival)
+        and arrival.from < id
+        and depths[id] <= id
+        and is_link(links, arrival.from, id)
+        and depths[id] == depths[arrival.from] + 1
+    }
+}
+
+// States are in order of depth, and none is more than a click deeper than the next in line.
+spec fn is_breadth_first(depths: [Size], next: Size) -> Bool {
+  every later in 0..depths.size {
+    (every earlier in 0..later { depths[earlier] <= depths[later] })
+      and (next >= depths.size or depths[later] <= depths[next] + 1)
+  }
+}
 
 pub fn Chart.new(start: State) -> Chart {
   claim result.states.size == 1 and result.states.key_at(0) == start and result.links.size == 0
 
-  Chart { states: Set.of([start]), links: [], arrivals: [none] }
+  Chart { states: Set.of([start]), links: [], arrivals: [none], depths: proof_only([0]) }
 }
 
 // Returns the state to explore next, or none if they've all been explored.
@@ -47,6 +75,14 @@ pub fn Chart.record(edit self, clicks: [Click]) {
   for at, click in clicks {
     invariant (old @states).keys().is_prefix_of(@states.keys())
     invariant stand_for(targets, clicks[..at], @states.keys())
+    invariant @arrivals.size == @states.size and @depths.size == @states.size
+    invariant (old @depths).is_prefix_of(@depths) and (old @arrivals).is_prefix_of(@arrivals)
+    invariant every id in old @states.size..@states.size {
+      @depths[id] == @depths[from] + 1
+        and targets.has(id)
+        and @arrivals[id] is some(arrival)
+        and arrival.from == from
+    }
 
     if @states.position(click.state) is some(id) {
       targets.push(id)
@@ -54,6 +90,7 @@ pub fn Chart.record(edit self, clicks: [Click]) {
       targets.push(@states.size)
       @states.add(click.state)
       @arrivals.push(Arrival { from, action: click.action })
+      @depths = proof_only(@depths + [@depths[from] + 1])
     }
   }
 
@@ -63,9 +100,21 @@ pub fn Chart.record(edit self, clicks: [Click]) {
 // Returns a shortest list of clicks that leads from the start to a state.
 pub fn Chart.clicks_to(self, id: Size) -> List<Click> {
   require id < @states.size
+  claim terminates
+  claim result.size == @depths[id]
+  claim if result.last() is some(last) { last.state == @states.key_at(id) } else { id == 0 }
+  claim reaches_in(@links, 0, id, result.size)
+  claim every fewer in 0..result.size { not reaches_in(@links, 0, id, fewer) } by {
+    reach.depth_is_least(@links, @depths, 0, id, fewer)
+  }
 
   var clicks = List<Click>(), at = id
   while @arrivals[at] is some(arrival) {
+    invariant at < @states.size and clicks.size + @depths[at] == @depths[id]
+    invariant reaches_in(@links, at, id, clicks.size)
+    invariant if clicks.size > 0 { clicks[0].state == @states.key_at(id) } else { at == id }
+    decreases at
+
     clicks.push(Click { action: arrival.action, state: @states.key_at(at) })
     at = arrival.from
   }

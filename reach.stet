@@ -101,3 +101,25 @@ pub proof fn marks_all(links: [List<Size>], is_goal: [Bool], is_marked: [Bool], 
     }
   }
 }
+
+// No link leads more than one click deeper.
+pub spec fn has_no_shortcut(links: [List<Size>], depths: [Size]) -> Bool {
+  fits(links, depths.size) and every from in 0..links.size {
+    every to in links[from] { depths[to] <= depths[from] + 1 }
+  }
+}
+
+// Then it takes at least as many clicks to reach a state as the depths differ by.
+pub proof fn depth_is_least(links: [List<Size>], depths: [Size], from: Int, to: Int, clicks: Int) {
+  require has_no_shortcut(links, depths), 0 <= from < depths.size, 0 <= to < depths.size
+  claim if reaches_in(links, from, to, clicks) { depths[to] <= depths[from] + clicks }
+  decreases max(clicks, 0)
+
+  if clicks > 0 and from < links.size {
+    prove every next in links[from] {
+      if reaches_in(links, next, to, clicks - 1) { depths[to] <= depths[next] + clicks - 1 }
+    } by {
+      depth_is_least(links, depths, next, to, clicks - 1)
+    }
+  }
+}
