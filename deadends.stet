@@ -2,6 +2,7 @@
 
 import ./chart { Chart, stand_for }
 import ./form { State }
+import ./reach { reaches_in }
 import ./report { Finding, Report }
 import ./routes { Diverged, Route }
 import ./verdicts { Verdict }
@@ -55,11 +56,67 @@ export fn explore(start: State, budget: u64) -> Exploration {
 // Sums up the problems by screen. `screens` lists those that a person is meant to be able to reach.
 // Each route is replayed through the form first.
 export fn Exploration.report(self, screens: [Text]) -> Report fails Diverged {
+  spec states = @chart.states.keys()
+
+  claim if succeeds {
+    @sums_up(result.traps, :trap) and @sums_up(result.unknown, :unknown)
+  }
+
+  claim if succeeds {
+    (every finding in result.traps { routes.replay(finding.route) returned _ })
+      and (every finding in result.unknown { routes.replay(finding.route) returned _ })
+  }
+
+  claim if succeeds {
+    every screen: Text {
+      result.unreached_screens.has(screen)
+        == (screens.has(screen) and every state in states { state.screen != screen })
+    }
+  }
+
+  // A form never passes while someone might be stranded, and never fails just for lack of budget.
+  claim if succeeds {
+    (result.outcome == :passed)
+      == (result.unreached_screens.size == 0
+        and every verdict in @verdicts { verdict == :can_finish })
+  }
+
+  claim if succeeds and @verdicts.has(:unknown) {
+    (result.outcome == :failed) == @verdicts.has(:trap)
+  }
+
   traps = @findings(:trap)
   unknown = @findings(:unknown)
   unreached_screens = @unreached(screens)
   outcome = report.outcome_for(traps.size > 0, unknown.size > 0, unreached_screens.size > 0)
   Report { outcome, state_count: @chart.states.size, traps, unknown, unreached_screens }
+}
+
+// The route leads from the start to this state, in as few clicks as can be.
+spec fn Exploration.is_shortest_to(self, route: Route, id: Size) -> Bool {
+  id < @chart.states.size
+    and route.start == @chart.states.key_at(0)
+    and route.end() == @chart.states.key_at(id)
+    and every fewer in 0..route.clicks.size { not reaches_in(@chart.links, 0, id, fewer) }
+}
+
+// Each finding leads to a state with the verdict, and each such state has a finding on its screen.
+spec fn Exploration.sums_up(self, findings: [Finding], verdict: Verdict) -> Bool {
+  (every finding in findings {
+    any id in 0..@verdicts.size {
+      @verdicts[id] == verdict
+        and @is_shortest_to(finding.route, id)
+        and finding.route.end().screen == finding.screen
+    }
+  })
+    and (every id in 0..@verdicts.size {
+      if @verdicts[id] == verdict {
+        any finding in findings {
+          finding.screen == @chart.states.key_at(id).screen
+            and finding.route.clicks.size <= @chart.depths[id]
+        }
+      }
+    })
 }
 
 // Returns a state's verdict, or none if the search didn't find that state.
@@ -80,10 +137,25 @@ export fn Exploration.states_with(self, verdict: Verdict) -> List<State> {
 // Returns a shortest route to a state, or none if the search didn't find that state. The route is
 // replayed through the form first.
 export fn Exploration.route_to(self, state: State) -> Route? fails Diverged {
+  claim if succeeds {
+    if @chart.states.position(state) is some(id) {
+      result is some(route) and @is_shortest_to(route, id) and routes.replay(route) returned _
+    } else {
+      result is none
+    }
+  }
+
   @replayed_route(try @chart.states.position(state))
 }
 
 fn Exploration.replayed_route(self, id: Size) -> Route {
+  require id < @chart.states.size
+  claim if succeeds {
+    @is_shortest_to(result, id) and result.clicks.size == @chart.depths[id]
+  }
+
+  claim if succeeds { routes.replay(result) returned _ }
+
   route = Route { start: @chart.states.key_at(0), clicks: @chart.clicks_to(id) }
   routes.replay(route)
   route
@@ -92,26 +164,63 @@ fn Exploration.replayed_route(self, id: Size) -> Route {
 // The states on one screen that have the same verdict.
 type Group { nearest: Size, count: Size }
 
-fn Exploration.findings(self, verdict: Verdict) -> List<Finding> {
+fn Exploration.group_by_screen(self, verdict: Verdict) -> Map<Text, Group> {
+  claim every screen, group in result {
+    group.nearest < @verdicts.size
+      and @verdicts[group.nearest] == verdict
+      and @chart.states.key_at(group.nearest).screen == screen
+  }
+
+  claim every id in 0..@verdicts.size {
+    if @verdicts[id] == verdict {
+      result.get(@chart.states.key_at(id).screen) is some(group) and group.nearest <= id
+    }
+  }
+
   // Ids are in order of distance from the start, so a group's first is its nearest.
   var groups = Map<Text, Group>()
   for id, given in @verdicts {
+    invariant every screen, group in groups {
+      group.nearest < id
+        and @verdicts[group.nearest] == verdict
+        and @chart.states.key_at(group.nearest).screen == screen
+    }
+
+    invariant every done in 0..id {
+      if @verdicts[done] == verdict {
+        groups.get(@chart.states.key_at(done).screen) is some(group) and group.nearest <= done
+      }
+    }
+
     if given != verdict { continue }
-    groups.get_or_insert(@chart.states.key_at(id).screen, Group {
-      nearest: id,
-      count: 0,
-    }).count += 1
+    screen = @chart.states.key_at(id).screen
+    groups.get_or_insert(screen, Group { nearest: id, count: 0 }).count += 1
   }
 
-  groups.map((screen, group) => {
-    route = @replayed_route(group.nearest)
-    Finding {
-      screen,
-      state_count: group.count,
-      turning_point: @turning_point(route, verdict),
-      route,
+  groups
+}
+
+fn Exploration.findings(self, verdict: Verdict) -> List<Finding> {
+  claim if succeeds { @sums_up(result, verdict) }
+  claim if succeeds {
+    every finding in result { routes.replay(finding.route) returned _ }
+  }
+
+  groups = @group_by_screen(verdict)
+  var findings = List<Finding>()
+  for screen, group in groups {
+    invariant every done, earlier in groups {
+      _rest.has(done) or any finding in findings {
+        finding.screen == done and finding.route.clicks.size == @chart.depths[earlier.nearest]
+      }
     }
-  })
+
+    route = @replayed_route(group.nearest)
+    turning_point = @turning_point(route, verdict)
+    findings.push(Finding { screen, state_count: group.count, route, turning_point })
+  }
+
+  findings
 }
 
 fn Exploration.turning_point(self, route: Route, verdict: Verdict) -> Size {
@@ -122,7 +231,18 @@ fn Exploration.turning_point(self, route: Route, verdict: Verdict) -> Size {
 }
 
 fn Exploration.unreached(self, screens: [Text]) -> List<Text> {
+  claim every screen: Text {
+    result.has(screen)
+      == (screens.has(screen) and every state in @chart.states.keys() { state.screen != screen })
+  }
+
   var reached = Set<Text>()
   for state in @chart.states { reached.add(state.screen) }
-  Set.of(screens).keys().filter(screen => not reached.has(screen))
+  prove every screen: Text {
+    reached.has(screen) == any state in @chart.states.keys() { state.screen == screen }
+  }
+
+  listed = Set.of(screens).keys()
+  prove every screen: Text { listed.has(screen) == screens.has(screen) }
+  listed.filter(screen => not reached.has(screen))
 }

@@ -5,6 +5,13 @@ import ./form { Click, Form, State }
 // A state to start in, and the clicks to make from there.
 pub data Route { start: State, clicks: List<Click> }
 
+// The state that a person is in after some of the route's clicks.
+pub spec fn Route.state_after(self, count: Int) -> State {
+  if 1 <= count <= @clicks.size { @clicks[count - 1].state } else { @start }
+}
+
+pub spec fn Route.end(self) -> State { @state_after(@clicks.size) }
+
 // A route didn't replay. Either the form has changed, or it depends on something that isn't in its
 // states, and then no verdict about it can be trusted.
 pub data Diverged {
@@ -30,6 +37,17 @@ Diverged is Shown {
 // Makes a route's clicks again. Fails unless each one is offered, and leads to the very state that
 // the route has for it.
 export fn replay(route: Route) fails Diverged {
+  claim if succeeds {
+    every at, click in route.clicks {
+      (any Form.actions(state) returned actions {
+        state == route.state_after(at) and actions.has(click.action)
+      })
+        and (any Form.next(state, action) returned reached {
+          state == route.state_after(at) and action == click.action and reached == click.state
+        })
+    }
+  }
+
   for at, click in route.clicks {
     state = if at == 0 { route.start } else { route.clicks[at - 1].state }
     if not Form.actions(state).has(click.action) { fail Diverged { route, at, reached: none } }
