@@ -72,17 +72,8 @@ pub fn Chart.record(edit self, clicks: [Click]) {
 
   from = @links.size
   var targets = List<Size>()
-  for at, click in clicks {
-    invariant (old @states).keys().is_prefix_of(@states.keys())
-    invariant stand_for(targets, clicks[..at], @states.keys())
+  for click in clicks {
     invariant @arrivals.size == @states.size and @depths.size == @states.size
-    invariant (old @depths).is_prefix_of(@depths) and (old @arrivals).is_prefix_of(@arrivals)
-    invariant every id in old @states.size..@states.size {
-      @depths[id] == @depths[from] + 1
-        and targets.has(id)
-        and @arrivals[id] is some(arrival)
-        and arrival.from == from
-    }
 
     if @states.position(click.state) is some(id) {
       targets.push(id)

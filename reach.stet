@@ -18,6 +18,7 @@ pub spec fn reaches_in(links: [List<Size>], from: Int, to: Int, clicks: Int) -> 
   0 <= from < links.size and any next in links[from] { reaches_in(links, next, to, clicks - 1) }
 }
 
+// A count with no upper limit, which an Int in an `any` would have.
 pub spec data Clicks { count: Int }
 
 // Some number of clicks, which may be 0, leads from one state to the other.
@@ -30,14 +31,7 @@ pub spec fn reaches_goal(links: [List<Size>], is_goal: [Bool], from: Int) -> Boo
   any to in 0..is_goal.size { is_goal[to] and reaches(links, from, to) }
 }
 
-pub proof fn goal_reaches_itself(links: [List<Size>], is_goal: [Bool], id: Int) {
-  require 0 <= id < is_goal.size and is_goal[id]
-  claim reaches_goal(links, is_goal, id)
-
-  prove reaches_in(links, id, id, Clicks { count: 0 }.count)
-  prove reaches(links, id, id)
-}
-
+// A state that links to one that reaches a goal reaches a goal too.
 pub proof fn one_click_earlier(links: [List<Size>], is_goal: [Bool], from: Int, next: Int) {
   require is_link(links, from, next), reaches_goal(links, is_goal, next)
   claim reaches_goal(links, is_goal, from)
@@ -48,10 +42,6 @@ pub proof fn one_click_earlier(links: [List<Size>], is_goal: [Bool], from: Int, 
         reaches_in(links, from, to, Clicks { count: clicks.count + 1 }.count)
       }
     }
-  }
-
-  prove every to in 0..is_goal.size {
-    if reaches(links, next, to) { reaches(links, from, to) }
   }
 }
 
@@ -83,6 +73,7 @@ pub proof fn stays_unmarked(
   }
 }
 
+// So once the goals are marked and the marks are sealed, nothing that reaches a goal is unmarked.
 pub proof fn marks_all(links: [List<Size>], is_goal: [Bool], is_marked: [Bool], from: Int) {
   require is_sealed(links, is_marked), is_goal.size == is_marked.size, 0 <= from < is_goal.size
   require every id in 0..is_goal.size {

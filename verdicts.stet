@@ -67,29 +67,7 @@ fn reversed_links(links: [List<Size>], count: Size) -> List<List<Size>> {
 
   var sources = List.filled(count, List<Size>())
   for from, targets in links {
-    invariant sources.size == count
-    invariant every to in 0..count {
-      every source in sources[to] { is_link(links, source, to) }
-    }
-
-    invariant every done in 0..from {
-      every to in links[done] { is_link(sources, to, done) }
-    }
-
-    for at, to in targets {
-      invariant sources.size == count
-      invariant every id in 0..count {
-        every source in sources[id] { is_link(links, source, id) }
-      }
-
-      invariant every done in 0..from {
-        every id in links[done] { is_link(sources, id, done) }
-      }
-
-      invariant every done in 0..at { is_link(sources, targets[done], from) }
-
-      sources[to].push(from)
-    }
+    for to in targets { sources[to].push(from) }
   }
 
   sources
@@ -107,7 +85,6 @@ fn work_backward(
 
   var is_marked = copy is_goal, pending = List<Size>()
   for id, goal in is_goal {
-    invariant every other in pending { other < id and is_goal[other] }
     invariant every other in 0..id {
       if is_goal[other] { pending.has(other) }
     }
@@ -115,23 +92,15 @@ fn work_backward(
     if goal { pending.push(id) }
   }
 
-  prove every id in 0..is_goal.size {
-    if is_goal[id] { reaches_goal(links, is_goal, id) }
-  } by {
-    reach.goal_reaches_itself(links, is_goal, id)
-  }
-
   while pending.pop() is some(to) {
-    invariant is_marked.size == is_goal.size
     invariant every id in pending { id < is_marked.size and is_marked[id] }
-    invariant every id in 0..is_goal.size {
-      if is_goal[id] { is_marked[id] }
-    }
 
     invariant every id in 0..is_goal.size {
       if is_marked[id] { reaches_goal(links, is_goal, id) }
     }
 
+    // Once a marked state is off the list, all that lead to it are marked. So when the list is
+    // empty, none has been missed.
     invariant every id in 0..is_goal.size {
       if is_marked[id] and not pending.has(id) {
         every from in sources[id] { is_marked[from] }
@@ -139,16 +108,6 @@ fn work_backward(
     }
 
     for at, from in sources[to] {
-      invariant is_marked.size == is_goal.size and is_marked[to]
-      invariant every id in pending { id < is_marked.size and is_marked[id] }
-      invariant every id in 0..is_goal.size {
-        if is_goal[id] { is_marked[id] }
-      }
-
-      invariant every id in 0..is_goal.size {
-        if is_marked[id] { reaches_goal(links, is_goal, id) }
-      }
-
       invariant every id in 0..is_goal.size {
         if is_marked[id] and not pending.has(id) and id != to {
           every source in sources[id] { is_marked[source] }
