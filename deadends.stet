@@ -14,6 +14,10 @@ pub type Exploration { chart: Chart, verdicts: List<Verdict> }
     @chart.links,
     @chart.states.keys().map(state => state.is_ending),
   )
+  // A state that the budget left open is unknown.
+  claim every id in @chart.links.size..@verdicts.size {
+    @chart.states.key_at(id).is_ending or @verdicts[id] == :unknown
+  }
 
 // Explores a form breadth first. `budget` is the most states whose actions are tried. Endings cost
 // nothing, since their actions never are.
@@ -121,11 +125,21 @@ spec fn Exploration.sums_up(self, findings: [Finding], verdict: Verdict) -> Bool
 
 // Returns a state's verdict, or none if the search didn't find that state.
 export fn Exploration.verdict_of(self, state: State) -> Verdict? {
+  claim (result is none) == not @chart.states.has(state)
+  claim every id in 0..@verdicts.size {
+    if @chart.states.key_at(id) == state { result == @verdicts[id] }
+  }
+
   @verdicts[try @chart.states.position(state)]
 }
 
 // Returns every state that has a verdict, nearest to the start first.
 export fn Exploration.states_with(self, verdict: Verdict) -> List<State> {
+  claim every state in result { @verdict_of(state) == verdict }
+  claim every id in 0..@verdicts.size {
+    if @verdicts[id] == verdict { result.has(@chart.states.key_at(id)) }
+  }
+
   var states = List<State>()
   for id, given in @verdicts {
     if given == verdict { states.push(@chart.states.key_at(id)) }
