@@ -123,3 +123,8 @@ impl Form for Portal {
         Ok(answers.on(screen))
     }
 }
+
+/// Runs the README's example as a test.
+#[cfg(doctest)]
+#[doc = include_str!("../../../README.md")]
+struct Readme;
