@@ -18,6 +18,8 @@ pub type Exploration { chart: Chart, verdicts: List<Verdict> }
   claim every id in @chart.links.size..@verdicts.size {
     @chart.states.key_at(id).is_ending or @verdicts[id] == :unknown
   }
+  // And nothing is unknown unless the search stopped short.
+  claim @verdicts.has(:unknown) == (@chart.links.size < @chart.states.size)
 
 // Explores a form breadth first. `budget` is the most states whose actions are tried. Endings cost
 // nothing, since their actions never are.
@@ -54,7 +56,9 @@ export fn explore(start: State, budget: u64) -> Exploration {
   }
 
   is_ending = chart.states.map(state => state.is_ending)
-  Exploration { verdicts: verdicts.judge(chart.links, is_ending), chart }
+  judged = verdicts.judge(chart.links, is_ending)
+  prove if chart.links.size < chart.states.size { judged[chart.links.size] == :unknown }
+  Exploration { verdicts: judged, chart }
 }
 
 // Sums up the problems by screen. `screens` lists those that a person is meant to be able to reach.
@@ -85,9 +89,17 @@ export fn Exploration.report(self, screens: [Text]) -> Report fails Diverged {
         and every verdict in @verdicts { verdict == :can_finish })
   }
 
-  claim if succeeds and @verdicts.has(:unknown) {
-    (result.outcome == :failed) == @verdicts.has(:trap)
+  claim if succeeds {
+    (result.outcome == :failed)
+      == (@verdicts.has(:trap) or (@is_complete() and result.unreached_screens.size > 0))
   }
+
+  claim if succeeds {
+    (result.outcome == :inconclusive) == (not @is_complete() and not @verdicts.has(:trap))
+  }
+
+  claim if succeeds { result.unknown.is_empty() == @is_complete() }
+  claim if succeeds { result.state_count == states.size }
 
   traps = @findings(:trap)
   unknown = @findings(:unknown)
@@ -95,6 +107,9 @@ export fn Exploration.report(self, screens: [Text]) -> Report fails Diverged {
   outcome = report.outcome_for(traps.size > 0, unknown.size > 0, unreached_screens.size > 0)
   Report { outcome, state_count: @chart.states.size, traps, unknown, unreached_screens }
 }
+
+// The budget left no state open.
+spec fn Exploration.is_complete(self) -> Bool { @chart.links.size == @chart.states.size }
 
 // The route leads from the start to this state, in as few clicks as can be.
 spec fn Exploration.is_shortest_to(self, route: Route, id: Size) -> Bool {

@@ -119,8 +119,12 @@ fn compare_with_model(seed: Int) {
       }
     }
 
-    everyone_finishes = seen.all(state => plain_verdict(arrows, explored, state) == :can_finish)
-    expect (found.report([]).outcome == :passed) == everyone_finishes
-    expect summary.outcome != :passed
+    has_trap = seen.any(state => plain_verdict(arrows, explored, state) == :trap)
+    is_complete = every_state.all(state => state.is_ending or explored.has(state))
+    expect found.report([]).outcome
+      == if has_trap { :failed } else if is_complete { :passed } else { :inconclusive }
+
+    // No form has the screen "nowhere".
+    expect summary.outcome == if has_trap or is_complete { :failed } else { :inconclusive }
   }
 }
