@@ -71,6 +71,12 @@ export fn Exploration.report(self, screens: [Text]) -> Report fails Diverged {
   }
 
   claim if succeeds {
+    @are_counted(result.traps, :trap) and @are_counted(result.unknown, :unknown)
+  }
+
+  claim if succeeds { are_in_order(result.traps) and are_in_order(result.unknown) }
+
+  claim if succeeds {
     (every finding in result.traps { routes.replay(finding.route) returned _ })
       and (every finding in result.unknown { routes.replay(finding.route) returned _ })
   }
@@ -138,6 +144,30 @@ spec fn Exploration.sums_up(self, findings: [Finding], verdict: Verdict) -> Bool
     })
 }
 
+// Each finding has the number of states that are on its screen and have the verdict.
+spec fn Exploration.are_counted(self, findings: [Finding], verdict: Verdict) -> Bool {
+  every finding in findings {
+    finding.state_count == @count_on(finding.screen, verdict, @verdicts.size)
+  }
+}
+
+// How many of the states before `end` are on a screen and have a verdict.
+spec fn Exploration.count_on(self, screen: Str, verdict: Verdict, end: Int) -> Int {
+  states = @chart.states.keys()
+  range_list(0, end)
+    .count(id => 0 <= id < states.size and @verdicts[id] == verdict and states[id].screen == screen)
+}
+
+// No screen has two of the findings, and those with shorter routes come first.
+spec fn are_in_order(findings: [Finding]) -> Bool {
+  every later in 0..findings.size {
+    every earlier in 0..later {
+      findings[earlier].screen != findings[later].screen
+        and findings[earlier].route.clicks.size <= findings[later].route.clicks.size
+    }
+  }
+}
+
 // Returns a state's verdict, or none if the search didn't find that state.
 export fn Exploration.verdict_of(self, state: State) -> Verdict? {
   claim (result is none) == not @chart.states.has(state)
@@ -193,6 +223,12 @@ fn Exploration.replayed_route(self, id: Size) -> Route {
 // The states on one screen that have the same verdict.
 type Group { nearest: Size, count: Size }
 
+spec fn are_nearest_first(groups: [Group]) -> Bool {
+  every later in 0..groups.size {
+    every earlier in 0..later { groups[earlier].nearest < groups[later].nearest }
+  }
+}
+
 fn Exploration.group_by_screen(self, verdict: Verdict) -> Map<Text, Group> {
   claim every screen, group in result {
     group.nearest < @verdicts.size
@@ -205,6 +241,9 @@ fn Exploration.group_by_screen(self, verdict: Verdict) -> Map<Text, Group> {
       result.get(@chart.states.key_at(id).screen) is some(group) and group.nearest <= id
     }
   }
+
+  claim every screen, group in result { group.count == @count_on(screen, verdict, @verdicts.size) }
+  claim are_nearest_first(result.values())
 
   // Ids are in order of distance from the start, so a group's first is its nearest.
   var groups = Map<Text, Group>()
@@ -221,6 +260,13 @@ fn Exploration.group_by_screen(self, verdict: Verdict) -> Map<Text, Group> {
       }
     }
 
+    invariant every screen: Text {
+      @count_on(screen, verdict, id)
+        == if groups.get(screen) is some(group) { group.count } else { 0 }
+    }
+
+    invariant are_nearest_first(groups.values())
+
     if given != verdict { continue }
     screen = @chart.states.key_at(id).screen
     groups.get_or_insert(screen, Group { nearest: id, count: 0 }).count += 1
@@ -231,6 +277,7 @@ fn Exploration.group_by_screen(self, verdict: Verdict) -> Map<Text, Group> {
 
 fn Exploration.findings(self, verdict: Verdict) -> List<Finding> {
   claim if succeeds { @sums_up(result, verdict) }
+  claim if succeeds { @are_counted(result, verdict) and are_in_order(result) }
   claim if succeeds {
     every finding in result { routes.replay(finding.route) returned _ }
   }
@@ -242,6 +289,14 @@ fn Exploration.findings(self, verdict: Verdict) -> List<Finding> {
       _rest.has(done) or any finding in findings {
         finding.screen == done and finding.route.clicks.size == @chart.depths[earlier.nearest]
       }
+    }
+
+    invariant findings.size + _rest.size() == groups.size
+
+    invariant every at, finding in findings {
+      finding.screen == groups.keys()[at]
+        and finding.state_count == groups.values()[at].count
+        and finding.route.clicks.size == @chart.depths[groups.values()[at].nearest]
     }
 
     route = @replayed_route(group.nearest)
