@@ -75,6 +75,12 @@ export fn Exploration.report(self, screens: [Text]) -> Report fails Diverged {
   }
 
   claim if succeeds { are_in_order(result.traps) and are_in_order(result.unknown) }
+  claim if succeeds {
+    (every finding in result.traps { @turns_at(finding.route, finding.turning_point, :trap) })
+      and (every finding in result.unknown {
+        @turns_at(finding.route, finding.turning_point, :unknown)
+      })
+  }
 
   claim if succeeds {
     (every finding in result.traps { routes.replay(finding.route) returned _ })
@@ -156,6 +162,17 @@ spec fn Exploration.count_on(self, screen: Str, verdict: Verdict, end: Int) -> I
   states = @chart.states.keys()
   range_list(0, end)
     .count(id => 0 <= id < states.size and @verdicts[id] == verdict and states[id].screen == screen)
+}
+
+// The route first comes to a state with the verdict after this many clicks.
+spec fn Exploration.turns_at(self, route: Route, clicks: Int, verdict: Verdict) -> Bool {
+  @is_called(route.state_after(clicks), verdict)
+    and every fewer in 0..clicks { not @is_called(route.state_after(fewer), verdict) }
+}
+
+// The search found the state, and gave it this verdict.
+pub spec fn Exploration.is_called(self, state: State, verdict: Verdict) -> Bool {
+  @chart.states.position(state) is some(id) and @verdicts[id] == verdict
 }
 
 // No screen has two of the findings, and those with shorter routes come first.
@@ -279,6 +296,10 @@ fn Exploration.findings(self, verdict: Verdict) -> List<Finding> {
   claim if succeeds { @sums_up(result, verdict) }
   claim if succeeds { @are_counted(result, verdict) and are_in_order(result) }
   claim if succeeds {
+    every finding in result { @turns_at(finding.route, finding.turning_point, verdict) }
+  }
+
+  claim if succeeds {
     every finding in result { routes.replay(finding.route) returned _ }
   }
 
@@ -308,6 +329,8 @@ fn Exploration.findings(self, verdict: Verdict) -> List<Finding> {
 }
 
 fn Exploration.turning_point(self, route: Route, verdict: Verdict) -> Size {
+  claim @turns_at(route, result, verdict)
+
   if @verdict_of(route.start) == verdict { return 0 }
   at = route.clicks.find_where(click => @verdict_of(click.state) == verdict)
     else panic("a finding's route ends in a state with its verdict")

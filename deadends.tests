@@ -104,6 +104,15 @@ test "a trap fails a form on any budget" with Form = ArrowForm(["a left b", "a r
   expect summary.unknown.map(finding => finding.screen) == ["a", "c"]
 }
 
+test "a larger budget may move the turning point back"
+    with Form = ArrowForm(["a submit done", "a on b", "b left c", "b right d"]) {
+  [early] = explore(named("a"), 3).report([]).traps else panic("only c is known to be a trap")
+  expect early.screen == "c" and early.turning_point == 2
+
+  [_, settled, _] = explore(named("a"), 4).report([]).traps else panic("b, c and d are traps")
+  expect settled.route == early.route and settled.turning_point == 1
+}
+
 test "there's no report if a route doesn't replay" with Form = stranding_form() {
   found = explore(named("home"), 100)
   Form.actions.answer_next([])

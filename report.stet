@@ -19,7 +19,8 @@ pub data Finding {
   // A shortest route to any of them.
   route: Route,
   // How many of the route's clicks it takes to first reach a state with this verdict. For a trap,
-  // the last of those is the click that strands the person.
+  // the last of those is the click that strands the person. But if the state before it is unknown,
+  // a larger budget may show that they were stranded sooner.
   turning_point: Size,
 } where turning_point <= route.clicks.size
 
