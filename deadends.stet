@@ -39,6 +39,15 @@ export fn explore(start: State, budget: u64) -> Exploration {
     }
   }
 
+  // And so are the clicks that routes are made of.
+  claim every id, answer in result.chart.answers {
+    if states[id].is_ending {
+      answer.size == 0
+    } else {
+      any form.clicks_from(state) returned clicks { state == states[id] and clicks == answer }
+    }
+  }
+
   // It keeps to the budget, and only leaves a state open when that's used up.
   claim form.clicks_from.calls.size <= budget
   claim links.size == states.size or form.clicks_from.calls.size == budget
@@ -123,11 +132,12 @@ export fn Exploration.report(self, screens: [Text]) -> Report fails Diverged {
 // The budget left no state open.
 spec fn Exploration.is_complete(self) -> Bool { @chart.links.size == @chart.states.size }
 
-// The route leads from the start to this state, in as few clicks as can be.
+// The route leads from the start to this state by clicks that the search saw, in as few as can be.
 spec fn Exploration.is_shortest_to(self, route: Route, id: Size) -> Bool {
   id < @chart.states.size
     and route.start == @chart.states.key_at(0)
     and route.end() == @chart.states.key_at(id)
+    and (every at, click in route.clicks { @chart.has_click(route.state_after(at), click) })
     and every fewer in 0..route.clicks.size { not reaches_in(@chart.links, 0, id, fewer) }
 }
 
