@@ -1,6 +1,7 @@
 // The part of a form that has been explored. It's built breadth first, and uses no port.
 
 import ./form { Click, State }
+import ./logic { Logic }
 import ./reach { fits, has_no_shortcut, is_link, reaches_in }
 
 // How a state was first reached.
@@ -116,6 +117,11 @@ pub fn Chart.record(edit self, clicks: [Click]) {
 // The state was explored, and this is one of the clicks that were recorded for it.
 pub spec fn Chart.has_click(self, from: State, click: Click) -> Bool {
   @states.position(from) is some(id) and id < @answers.size and @answers[id].has(click)
+}
+
+// What was recorded for each explored state is what this logic says.
+pub spec fn Chart.matches(self, logic: Logic) -> Bool {
+  every id, clicks in @answers { logic.has_clicks(@states.key_at(id), clicks) }
 }
 
 // Returns a shortest list of clicks that leads from the start to a state.

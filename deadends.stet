@@ -2,6 +2,7 @@
 
 import ./chart { Chart, stand_for }
 import ./form { State }
+import ./logic { Logic, form_follows }
 import ./reach { reaches_in }
 import ./report { Finding, Report }
 import ./routes { Diverged, Route }
@@ -48,12 +49,20 @@ export fn explore(start: State, budget: u64) -> Exploration {
     }
   }
 
+  claim every logic: Logic {
+    if form_follows(logic) { result.is_of(logic) }
+  }
+
   // It keeps to the budget, and only leaves a state open when that's used up.
   claim form.clicks_from.calls.size <= budget
   claim links.size == states.size or form.clicks_from.calls.size == budget
 
   var chart = Chart.new(start), budget_left = budget
   while chart.next_in_line() is some(state) {
+    invariant every logic: Logic {
+      if form_follows(logic) { chart.matches(logic) }
+    }
+
     if state.is_ending {
       chart.record([])
     } else if budget_left > 0 {
@@ -74,6 +83,11 @@ export fn explore(start: State, budget: u64) -> Exploration {
 // Each route is replayed through the form first.
 export fn Exploration.report(self, screens: [Text]) -> Report fails Diverged {
   spec states = @chart.states.keys()
+
+  // There's always a report, if the form still answers as it did in the search.
+  claim every logic: Logic {
+    if @is_of(logic) and form_follows(logic) { succeeds }
+  }
 
   claim if succeeds {
     @sums_up(result.traps, :trap) and @sums_up(result.unknown, :unknown)
@@ -128,6 +142,9 @@ export fn Exploration.report(self, screens: [Text]) -> Report fails Diverged {
   outcome = report.outcome_for(traps.size > 0, unknown.size > 0, unreached_screens.size > 0)
   Report { outcome, state_count: @chart.states.size, traps, unknown, unreached_screens }
 }
+
+// The search was of a form with this logic.
+pub spec fn Exploration.is_of(self, logic: Logic) -> Bool { @chart.matches(logic) }
 
 // The budget left no state open.
 spec fn Exploration.is_complete(self) -> Bool { @chart.links.size == @chart.states.size }
@@ -223,6 +240,10 @@ export fn Exploration.states_with(self, verdict: Verdict) -> List<State> {
 // Returns a shortest route to a state, or none if the search didn't find that state. The route is
 // replayed through the form first.
 export fn Exploration.route_to(self, state: State) -> Route? fails Diverged {
+  claim every logic: Logic {
+    if @is_of(logic) and form_follows(logic) { succeeds }
+  }
+
   claim if succeeds {
     if @chart.states.position(state) is some(id) {
       result is some(route) and @is_shortest_to(route, id) and routes.replay(route) returned _
@@ -236,6 +257,10 @@ export fn Exploration.route_to(self, state: State) -> Route? fails Diverged {
 
 fn Exploration.replayed_route(self, id: Size) -> Route {
   require id < @chart.states.size
+  claim every logic: Logic {
+    if @is_of(logic) and form_follows(logic) { succeeds }
+  }
+
   claim if succeeds {
     @is_shortest_to(result, id) and result.clicks.size == @chart.depths[id]
   }
@@ -303,7 +328,12 @@ fn Exploration.group_by_screen(self, verdict: Verdict) -> Map<Text, Group> {
 }
 
 fn Exploration.findings(self, verdict: Verdict) -> List<Finding> {
+  claim every logic: Logic {
+    if @is_of(logic) and form_follows(logic) { succeeds }
+  }
+
   claim if succeeds { @sums_up(result, verdict) }
+  claim if succeeds { (result.size > 0) == @verdicts.has(verdict) }
   claim if succeeds { @are_counted(result, verdict) and are_in_order(result) }
   claim if succeeds {
     every finding in result { @turns_at(finding.route, finding.turning_point, verdict) }

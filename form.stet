@@ -1,5 +1,7 @@
 // What the library knows about a form.
 
+import ./logic { Logic, form_follows }
+
 // Where a person is in a form. Two states are the same only if all of their fields are equal.
 pub data State {
   // The name of the screen that the person sees.
@@ -35,6 +37,10 @@ pub fn clicks_from(state: State) -> List<Click> {
     any Form.next(from, action) returned reached {
       from == state and action == click.action and reached == click.state
     }
+  }
+
+  claim every logic: Logic {
+    if form_follows(logic) and not state.is_ending { logic.has_clicks(state, result) }
   }
 
   Form.actions(state).map(action => Click { action, state: Form.next(state, action) })

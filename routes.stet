@@ -1,6 +1,7 @@
 // Click sequences, and replaying them through the form.
 
 import ./form { Click, Form, State }
+import ./logic { Logic, form_follows }
 
 // A state to start in, and the clicks to make from there.
 pub data Route { start: State, clicks: List<Click> }
@@ -11,6 +12,11 @@ pub spec fn Route.state_after(self, count: Int) -> State {
 }
 
 pub spec fn Route.end(self) -> State { @state_after(@clicks.size) }
+
+// A person could really make these clicks, and would be in these states.
+pub spec fn Route.is_real(self, logic: Logic) -> Bool {
+  every at, click in @clicks { logic.allows(@state_after(at), click) }
+}
 
 // A route didn't replay. Either the form has changed, or it depends on something that isn't in its
 // states, and then no verdict about it can be trusted.
@@ -46,6 +52,11 @@ export fn replay(route: Route) fails Diverged {
           state == route.state_after(at) and action == click.action and reached == click.state
         })
     }
+  }
+
+  // It never fails a good route on a form that behaves.
+  claim every logic: Logic {
+    if route.is_real(logic) and form_follows(logic) { succeeds }
   }
 
   for at, click in route.clicks {

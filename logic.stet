@@ -1,0 +1,37 @@
+// A whole form, for claims to use. A chart is what a search saw of a form, and this is what's
+// really there, whether or not the budget reached it.
+
+import ./form { Click, Form, State }
+
+// A form's answer to every question. A state with no entry offers no actions, and an action with no
+// entry is refused.
+pub spec data Logic { offered: SpecMap<State, List<Text>>, reached: SpecMap<(State, Text), State> }
+
+pub spec fn Logic.actions(self, state: State) -> [Text] {
+  if @offered.get(state) is some(actions) { actions } else { [] }
+}
+
+pub spec fn Logic.next(self, state: State, action: Text) -> State {
+  @reached.get((state, action)) else state
+}
+
+// The form has behaved: each answer that it has given is this logic's.
+pub spec fn form_follows(logic: Logic) -> Bool {
+  (every Form.actions(state) returned actions { actions == logic.actions(state) })
+    and (every Form.next(state, action) returned reached { reached == logic.next(state, action) })
+}
+
+// A person in this state can make the click. Someone who has reached an ending makes no more.
+pub spec fn Logic.allows(self, from: State, click: Click) -> Bool {
+  not from.is_ending
+    and @actions(from).has(click.action)
+    and @next(from, click.action) == click.state
+}
+
+// These are all the clicks that a person in this state can make, in the form's order.
+pub spec fn Logic.has_clicks(self, from: State, clicks: [Click]) -> Bool {
+  if from.is_ending { return clicks.size == 0 }
+  clicks.size == @actions(from).size and every at, click in clicks {
+    click.action == @actions(from)[at] and click.state == @next(from, click.action)
+  }
+}
