@@ -1,5 +1,7 @@
 // The part of a form that has been explored. It's built breadth first, and uses no port.
 
+part proofs/chart
+
 import ./form { Click, State }
 import ./logic { Logic }
 import ./reach { fits, has_no_shortcut, is_link, reaches_in }

@@ -97,6 +97,13 @@ export fn Exploration.report(self, screens: [Text]) -> Report fails Diverged {
     @are_counted(result.traps, :trap) and @are_counted(result.unknown, :unknown)
   }
 
+  claim every logic: Logic {
+    if succeeds and @is_of(logic) {
+      (every finding in result.traps { @is_nearest(finding, :trap, logic) })
+        and (every finding in result.unknown { @is_nearest(finding, :unknown, logic) })
+    }
+  }
+
   claim if succeeds { are_in_order(result.traps) and are_in_order(result.unknown) }
   claim if succeeds {
     (every finding in result.traps { @turns_at(finding.route, finding.turning_point, :trap) })
@@ -177,6 +184,16 @@ spec fn Exploration.sums_up(self, findings: [Finding], verdict: Verdict) -> Bool
     })
 }
 
+// The finding's route is real, and the whole form has no shorter way to any state that it counts.
+spec fn Exploration.is_nearest(self, finding: Finding, verdict: Verdict, logic: Logic) -> Bool {
+  route = finding.route
+  route.is_real(logic) and every id, state in @chart.states.keys() {
+    if @verdicts[id] == verdict and state.screen == finding.screen {
+      logic.takes_at_least(route.start, state, route.clicks.size)
+    }
+  }
+}
+
 // Each finding has the number of states that are on its screen and have the verdict.
 spec fn Exploration.are_counted(self, findings: [Finding], verdict: Verdict) -> Bool {
   every finding in findings {
@@ -250,6 +267,15 @@ export fn Exploration.route_to(self, state: State) -> Route? fails Diverged {
     } else {
       result is none
     }
+  }
+
+  // The route is real, and the whole form has no shorter one, even through unexplored states.
+  claim every logic: Logic {
+    if succeeds and @is_of(logic) and result is some(route) {
+      route.is_real(logic) and logic.takes_at_least(route.start, state, route.clicks.size)
+    }
+  } by {
+    if @chart.states.position(state) is some(id) { @chart.depth_is_least(logic, id) }
   }
 
   @replayed_route(try @chart.states.position(state))
@@ -341,6 +367,18 @@ fn Exploration.findings(self, verdict: Verdict) -> List<Finding> {
 
   claim if succeeds {
     every finding in result { routes.replay(finding.route) returned _ }
+  }
+
+  claim every logic: Logic {
+    if succeeds and @is_of(logic) {
+      every finding in result { @is_nearest(finding, verdict, logic) }
+    }
+  } by {
+    prove every id in 0..@verdicts.size {
+      logic.takes_at_least(@chart.states.key_at(0), @chart.states.key_at(id), @chart.depths[id])
+    } by {
+      @chart.depth_is_least(logic, id)
+    }
   }
 
   groups = @group_by_screen(verdict)

@@ -35,3 +35,22 @@ pub spec fn Logic.has_clicks(self, from: State, clicks: [Click]) -> Bool {
     click.action == @actions(from)[at] and click.state == @next(from, click.action)
   }
 }
+
+// A person can get from one state to the other in exactly this many clicks.
+pub spec fn Logic.leads_in(self, from: State, to: State, clicks: Int) -> Bool {
+  if clicks <= 0 { return clicks == 0 and from == to }
+  not from.is_ending
+    and any action in @actions(from) { @leads_in(@next(from, action), to, clicks - 1) }
+}
+
+// There's no way from one state to the other that has fewer clicks than this.
+pub spec fn Logic.takes_at_least(self, from: State, to: State, clicks: Int) -> Bool {
+  every fewer in 0..clicks { not @leads_in(from, to, fewer) }
+}
+
+// A way from a state begins with one of its clicks.
+pub proof fn Logic.first_click(self, from: State, choices: [Click], to: State, clicks: Int) {
+  require @has_clicks(from, choices), clicks > 0
+  claim @leads_in(from, to, clicks)
+    == any click in choices { @leads_in(click.state, to, clicks - 1) }
+}
