@@ -4,7 +4,7 @@ part proofs/chart
 
 import ./form { Click, State }
 import ./logic { Logic }
-import ./reach { fits, has_no_shortcut, is_link, reaches_in }
+import ./reach { Clicks, fits, has_no_shortcut, is_link, reaches, reaches_in }
 
 // How a state was first reached.
 type Arrival { from: Size, action: Text }

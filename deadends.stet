@@ -1,9 +1,11 @@
 // Finds the states of an online form from which a person can never finish.
 
+part proofs/deadends
+
 import ./chart { Chart, stand_for }
 import ./form { State }
 import ./logic { Logic, form_follows }
-import ./reach { reaches_in }
+import ./reach { reaches, reaches_in }
 import ./report { Finding, Report }
 import ./routes { Diverged, Route }
 import ./verdicts { Verdict }
@@ -153,8 +155,12 @@ export fn Exploration.report(self, screens: [Text]) -> Report fails Diverged {
 // The search was of a form with this logic.
 pub spec fn Exploration.is_of(self, logic: Logic) -> Bool { @chart.matches(logic) }
 
+pub spec fn Exploration.start(self) -> State { @chart.states.key_at(0) }
+
+pub spec fn Exploration.has_found(self, state: State) -> Bool { @chart.states.has(state) }
+
 // The budget left no state open.
-spec fn Exploration.is_complete(self) -> Bool { @chart.links.size == @chart.states.size }
+pub spec fn Exploration.is_complete(self) -> Bool { @chart.links.size == @chart.states.size }
 
 // The route leads from the start to this state by clicks that the search saw, in as few as can be.
 spec fn Exploration.is_shortest_to(self, route: Route, id: Size) -> Bool {

@@ -2,6 +2,7 @@
 // really there, whether or not the budget reached it.
 
 import ./form { Click, Form, State }
+import ./reach { Clicks }
 
 // A form's answer to every question. A state with no entry offers no actions, and an action with no
 // entry is refused.
@@ -41,6 +42,16 @@ pub spec fn Logic.leads_in(self, from: State, to: State, clicks: Int) -> Bool {
   if clicks <= 0 { return clicks == 0 and from == to }
   not from.is_ending
     and any action in @actions(from) { @leads_in(@next(from, action), to, clicks - 1) }
+}
+
+// Some number of clicks, which may be 0, takes a person from one state to the other.
+pub spec fn Logic.leads_to(self, from: State, to: State) -> Bool {
+  any clicks: Clicks { @leads_in(from, to, clicks.count) }
+}
+
+// A person in this state really can finish.
+pub spec fn Logic.can_finish(self, from: State) -> Bool {
+  any ending: State { ending.is_ending and @leads_to(from, ending) }
 }
 
 // There's no way from one state to the other that has fewer clicks than this.

@@ -31,17 +31,34 @@ pub spec fn reaches_goal(links: [List<Size>], is_goal: [Bool], from: Int) -> Boo
   any to in 0..is_goal.size { is_goal[to] and reaches(links, from, to) }
 }
 
+// A state reaches itself.
+pub proof fn reaches_itself(links: [List<Size>], id: Int) {
+  claim reaches(links, id, id)
+
+  prove reaches_in(links, id, id, Clicks { count: 0 }.count)
+}
+
+// A state reaches whatever the states that it links to do.
+pub proof fn reaches_through(links: [List<Size>], from: Int, next: Int, to: Int) {
+  require is_link(links, from, next)
+  claim if reaches(links, next, to) { reaches(links, from, to) }
+
+  prove every clicks: Clicks {
+    if reaches_in(links, next, to, clicks.count) {
+      reaches_in(links, from, to, Clicks { count: clicks.count + 1 }.count)
+    }
+  }
+}
+
 // A state that links to one that reaches a goal reaches a goal too.
 pub proof fn one_click_earlier(links: [List<Size>], is_goal: [Bool], from: Int, next: Int) {
   require is_link(links, from, next), reaches_goal(links, is_goal, next)
   claim reaches_goal(links, is_goal, from)
 
   prove every to in 0..is_goal.size {
-    every clicks: Clicks {
-      if reaches_in(links, next, to, clicks.count) {
-        reaches_in(links, from, to, Clicks { count: clicks.count + 1 }.count)
-      }
-    }
+    if reaches(links, next, to) { reaches(links, from, to) }
+  } by {
+    reaches_through(links, from, next, to)
   }
 }
 

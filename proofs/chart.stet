@@ -35,3 +35,93 @@ pub proof fn Chart.depth_is_least(self, logic: Logic, id: Size) {
     @has_no_hidden_shortcut(logic, 0, id, fewer)
   }
 }
+
+// A way along the links is a way through the form.
+proof fn Chart.links_lead_in(self, logic: Logic, from: Size, to: Size, clicks: Int) {
+  require @matches(logic), from < @states.size, to < @states.size
+  claim if reaches_in(@links, from, to, clicks) {
+    logic.leads_in(@states.key_at(from), @states.key_at(to), clicks)
+  }
+
+  decreases max(clicks, 0)
+
+  if clicks > 0 and from < @links.size {
+    logic.first_click(@states.key_at(from), @answers[from], @states.key_at(to), clicks)
+    prove every at, next in @links[from] {
+      if reaches_in(@links, next, to, clicks - 1) {
+        logic.leads_in(@answers[from][at].state, @states.key_at(to), clicks - 1)
+      }
+    } by {
+      @links_lead_in(logic, next, to, clicks - 1)
+    }
+  }
+}
+
+// The same, for any number of clicks.
+pub proof fn Chart.links_are_real(self, logic: Logic, from: Size, to: Size) {
+  require @matches(logic), from < @states.size, to < @states.size
+  claim if reaches(@links, from, to) { logic.leads_to(@states.key_at(from), @states.key_at(to)) }
+
+  prove every clicks: Clicks {
+    if reaches_in(@links, from, to, clicks.count) {
+      logic.leads_in(@states.key_at(from), @states.key_at(to), clicks.count)
+    }
+  } by {
+    @links_lead_in(logic, from, to, clicks.count)
+  }
+}
+
+// The start reaches whatever a state that was found does, by way of that state's arrivals.
+pub proof fn Chart.start_reaches(self, from: Size, to: Size) {
+  require from < @states.size
+  claim if reaches(@links, from, to) { reaches(@links, 0, to) }
+  decreases from
+
+  if @arrivals[from] is some(arrival) {
+    reach.reaches_through(@links, arrival.from, from, to)
+    @start_reaches(arrival.from, to)
+  }
+}
+
+// The links lead from a state to the target, or else to a state that's open.
+pub spec fn Chart.heads_for(self, from: Size, target: State) -> Bool {
+  any id in 0..@states.size {
+    reaches(@links, from, id) and (id >= @links.size or @states.key_at(id) == target)
+  }
+}
+
+// A way through the form follows the links until it ends, or comes to an open state.
+proof fn Chart.links_follow(self, logic: Logic, from: Size, target: State, clicks: Int) {
+  require @matches(logic), from < @states.size
+  claim if logic.leads_in(@states.key_at(from), target, clicks) { @heads_for(from, target) }
+  decreases max(clicks, 0)
+
+  if clicks > 0 and from < @links.size {
+    logic.first_click(@states.key_at(from), @answers[from], target, clicks)
+    prove every at, click in @answers[from] {
+      if logic.leads_in(click.state, target, clicks - 1) { @heads_for(from, target) }
+    } by {
+      next = @links[from][at]
+      @links_follow(logic, next, target, clicks - 1)
+      prove every id in 0..@states.size {
+        if reaches(@links, next, id) { reaches(@links, from, id) }
+      } by {
+        reach.reaches_through(@links, from, next, id)
+      }
+    }
+  } else {
+    reach.reaches_itself(@links, from)
+  }
+}
+
+// The same, for any number of clicks.
+pub proof fn Chart.misses_no_way(self, logic: Logic, from: Size, target: State) {
+  require @matches(logic), from < @states.size
+  claim if logic.leads_to(@states.key_at(from), target) { @heads_for(from, target) }
+
+  prove every clicks: Clicks {
+    if logic.leads_in(@states.key_at(from), target, clicks.count) { @heads_for(from, target) }
+  } by {
+    @links_follow(logic, from, target, clicks.count)
+  }
+}
