@@ -1,0 +1,128 @@
+// What a form's author can rely on after exploring it and asking for a report. These claims are
+// about what happens to people in the form, and don't mention how the search works.
+
+import ./deadends { Exploration }
+import ./form { State }
+import ./logic { Logic, form_follows }
+import ./report { Finding, Report }
+
+// Wherever a person gets to, they can still finish.
+spec fn strands_nobody(logic: Logic, start: State) -> Bool {
+  every state: State {
+    if logic.leads_to(start, state) { logic.can_finish(state) }
+  }
+}
+
+// A person can get to a state on the screen.
+spec fn shows(logic: Logic, start: State, screen: Text) -> Bool {
+  any state: State { logic.leads_to(start, state) and state.screen == screen }
+}
+
+spec fn is_sound(logic: Logic, start: State, screens: [Text]) -> Bool {
+  strands_nobody(logic, start) and every screen in screens { shows(logic, start, screen) }
+}
+
+// The route can be followed from the start to the finding's screen, and there's no shorter way to
+// where it ends.
+spec fn reproduces(finding: Finding, logic: Logic, start: State) -> Bool {
+  route = finding.route
+  route.start == start
+    and route.is_real(logic)
+    and route.end().screen == finding.screen
+    and logic.takes_at_least(start, route.end(), route.clicks.size)
+}
+
+// There's no way to finish at the turning point, or at the end of the route.
+spec fn is_stranded(finding: Finding, logic: Logic) -> Bool {
+  not logic.can_finish(finding.route.state_after(finding.turning_point))
+    and not logic.can_finish(finding.route.end())
+}
+
+// Until the marked click, there was still a way to finish.
+spec fn blames_right_click(finding: Finding, logic: Logic) -> Bool {
+  every fewer in 0..finding.turning_point { logic.can_finish(finding.route.state_after(fewer)) }
+}
+
+spec fn is_right_about(found: Exploration, state: State, logic: Logic) -> Bool {
+  (if found.is_called(state, :can_finish) { logic.can_finish(state) })
+    and (if found.is_called(state, :trap) { not logic.can_finish(state) })
+    and (if found.has_found(state) { logic.leads_to(found.start(), state) })
+    and (if found.is_complete() and logic.leads_to(found.start(), state) { found.has_found(state) })
+}
+
+// Makes the two calls that a caller does. The claims hold for any logic that the form's answers
+// fit.
+pub fn check(start: State, budget: u64, screens: [Text], logic: ProofOnly<Logic>) -> Report {
+  claim if form_follows(logic) { succeeds }
+
+  // Only a sound form passes, and only a faulty one fails, whatever the budget.
+  claim if form_follows(logic) and succeeds and result.outcome == :passed {
+    is_sound(logic, start, screens)
+  }
+
+  claim if form_follows(logic) and succeeds and result.outcome == :failed {
+    not is_sound(logic, start, screens)
+  }
+
+  claim if form_follows(logic) and succeeds {
+    (every finding in result.traps { reproduces(finding, logic, start) })
+      and (every finding in result.unknown { reproduces(finding, logic, start) })
+  }
+
+  claim if form_follows(logic) and succeeds {
+    every finding in result.traps { is_stranded(finding, logic) }
+  }
+
+  // With nothing unknown, the report is the whole truth.
+  claim if form_follows(logic) and succeeds and result.unknown.is_empty() {
+    every finding in result.traps { blames_right_click(finding, logic) }
+  }
+
+  claim if form_follows(logic) and succeeds and result.unknown.is_empty() {
+    every state: State {
+      if logic.leads_to(start, state) and not logic.can_finish(state) {
+        any finding in result.traps { finding.screen == state.screen }
+      }
+    }
+  }
+
+  claim if form_follows(logic) and succeeds and result.unknown.is_empty() {
+    every screen in screens {
+      result.unreached_screens.has(screen) == not shows(logic, start, screen)
+    }
+  }
+
+  found = deadends.explore(start, budget)
+  prove every state: State {
+    if found.is_of(logic) { is_right_about(found, state, logic) }
+  } by {
+    found.verdict_is_right(logic, state)
+    found.finds_what_is_reachable(logic, state)
+  }
+
+  summary = found.report(screens)
+  prove every finding in summary.traps { found.is_called(finding.route.end(), :trap) }
+  prove every screen in summary.unreached_screens {
+    screens.has(screen) and every state: State {
+      if found.has_found(state) { state.screen != screen }
+    }
+  }
+
+  prove if found.is_of(logic) {
+    every finding in summary.traps { reproduces(finding, logic, start) }
+  }
+
+  prove if found.is_of(logic) {
+    every finding in summary.unknown { reproduces(finding, logic, start) }
+  }
+
+  prove if found.is_of(logic) and summary.traps.size > 0 { not strands_nobody(logic, start) } by {
+    prove is_right_about(found, summary.traps[0].route.end(), logic)
+  }
+
+  prove if found.is_of(logic) and found.is_complete() {
+    every screen in summary.unreached_screens { not shows(logic, start, screen) }
+  }
+
+  summary
+}
