@@ -3,7 +3,7 @@
 part proofs/deadends
 
 import ./chart { Chart, stand_for }
-import ./form { State }
+import ./form { Form, State }
 import ./logic { Logic, form_follows }
 import ./reach { reaches, reaches_in }
 import ./report { Finding, Report }
@@ -59,11 +59,23 @@ export fn explore(start: State, budget: u64) -> Exploration {
   claim form.clicks_from.calls.size <= budget
   claim links.size == states.size or form.clicks_from.calls.size == budget
 
+  // None of it is spent on an ending, or twice on one state, and the form is asked nothing else.
+  claim form.clicks_from.calls.size == states[..links.size].count(state => not state.is_ending)
+  claim never uses Form except [form.clicks_from]
+
+  // So it ends even on a form that has no limit to its states.
+  claim terminates
+
   var chart = Chart.new(start), budget_left = budget
   while chart.next_in_line() is some(state) {
     invariant every logic: Logic {
       if form_follows(logic) { chart.matches(logic) }
     }
+
+    invariant form.clicks_from.calls.size
+      == chart.states.keys()[..chart.links.size].count(each => not each.is_ending)
+
+    decreases (budget_left, chart.states.size - chart.links.size)
 
     if state.is_ending {
       chart.record([])
@@ -87,6 +99,8 @@ export fn Exploration.report(self, screens: [Text]) -> Report fails Diverged {
   spec states = @chart.states.keys()
 
   // There's always a report, if the form still answers as it did in the search.
+  claim terminates
+  claim never panics
   claim every logic: Logic {
     if @is_of(logic) and form_follows(logic) { succeeds }
   }

@@ -80,6 +80,7 @@ fn work_backward(
   links: ProofOnly<[List<Size>]>,
 ) -> List<Bool> {
   proved require sources.size == is_goal.size and is_reverse(sources, links)
+  claim terminates
   claim result.size == is_goal.size
   claim every id in 0..result.size { result[id] == reaches_goal(links, is_goal, id) }
 
@@ -107,7 +108,11 @@ fn work_backward(
       }
     }
 
+    decreases pending.size + is_marked.count(marked => not marked)
+
+    spec work_left = pending.size + is_marked.count(marked => not marked)
     for at, from in sources[to] {
+      invariant pending.size + is_marked.count(marked => not marked) == work_left
       invariant every id in 0..is_goal.size {
         if is_marked[id] and not pending.has(id) and id != to {
           every source in sources[id] { is_marked[source] }
