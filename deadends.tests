@@ -104,6 +104,25 @@ test "a trap fails a form on any budget" with Form = ArrowForm(["a left b", "a r
   expect summary.unknown.map(finding => finding.screen) == ["a", "c"]
 }
 
+test "a form that starts at an ending passes" with Form = ArrowForm(["done on a"]) {
+  expect explore(named("done"), 0).report(["done"])
+    == Report { outcome: :passed, state_count: 1, traps: [], unknown: [], unreached_screens: [] }
+}
+
+test "an action that's listed twice counts once" with Form = ArrowForm(["a on b", "a on b"]) {
+  summary = explore(named("a"), 2).report([])
+  expect summary.state_count == 2 and summary.unknown == []
+  expect summary.traps.map(finding => (finding.screen, finding.state_count)) == [("a", 1), ("b", 1)]
+}
+
+test "a screen can have a trap, an unknown state and a way to finish"
+    with Form = ArrowForm(["a/1 left a/2", "a/1 right a/3", "a/1 submit done"]) {
+  summary = explore(named("a/1"), 2).report(["a"])
+  ([trap], [unknown]) = (summary.traps, summary.unknown) else panic("there's one of each")
+  expect trap.state_count == 1 and actions_of(trap.route) == ["left"]
+  expect unknown.state_count == 1 and actions_of(unknown.route) == ["right"]
+}
+
 test "a larger budget may move the turning point back"
     with Form = ArrowForm(["a submit done", "a on b", "b left c", "b right d"]) {
   [early] = explore(named("a"), 3).report([]).traps else panic("only c is known to be a trap")

@@ -57,6 +57,28 @@ fn follow(arrows: [Arrow], route: Route) -> List<State> {
   states
 }
 
+// The route that should be reported for each state: the shortest, and among those, the one whose
+// actions were listed first. Each is given as its size and its arrows' positions, so the best of
+// two is the lesser.
+fn best_routes(arrows: [Arrow], start: State) -> Map<State, (Int, List<Int>)> {
+  var best = Map<State, (Int, List<Int>)>()
+  best[start] = (0, [])
+  for _ in names {
+    for at, arrow in arrows {
+      (from, to) = (named(arrow.from), named(arrow.to))
+      if from.is_ending { continue }
+      (size, positions) = best.get(from) else continue
+      route: (Int, List<Int>) = (size + 1, positions + [at])
+      if best.get(to) is some(known) and known <= route { continue }
+      best[to] = route
+    }
+  }
+
+  best
+}
+
+fn actions_of(route: Route) -> List<Text> { route.clicks.map(click => click.action) }
+
 test "the library agrees with the model on many forms" { compare_with_model(each(0..1000)) }
 
 // This one tries other forms each time in a long run.
@@ -75,6 +97,7 @@ fn compare_with_model(seed: Int) {
     // These take no notice of the budget, so they say what's really so.
     fewest = distances(arrows, start, _ => true)
     every_state = fewest.keys()
+    best = best_routes(arrows, start)
 
     // The budget is used up, on the nearest states, and on none twice.
     expect explored.size == min(budget, every_state.count(state => not state.is_ending))
@@ -97,6 +120,14 @@ fn compare_with_model(seed: Int) {
       expect route.start == start and route.clicks.size == fewest[state]
       expect follow(arrows, route) == [start] + route.clicks.map(click => click.state)
       expect follow(arrows, route).last() == state
+      expect actions_of(route) == best[state].1.map(at => arrows[at].action)
+    }
+
+    for verdict in Verdict.all {
+      expect found.states_with(verdict)
+        == seen
+          .filter(state => plain_verdict(arrows, explored, state) == verdict)
+          .sorted_by(state => best[state])
     }
 
     summary = found.report(screens)
@@ -115,6 +146,8 @@ fn compare_with_model(seed: Int) {
         visited = follow(arrows, finding.route)
         expect finding.state_count == here.size and here.has(visited[visited.size - 1])
         expect here.map(state => fewest[state]).min() == finding.route.clicks.size
+        expect here.min_by(state => best[state]) == visited.last()
+        expect found.route_to(visited[visited.size - 1]) == finding.route
         expect visited.find_where(state => states.has(state)) == finding.turning_point
       }
     }
