@@ -1,4 +1,4 @@
-use std::cell::Cell;
+use std::{cell::Cell, sync::Barrier, thread};
 
 use portal::{screens, start, Portal};
 use stet_deadends::{explore, replay, stet, stet::BoxError, Form, Outcome, State, Verdict};
@@ -114,5 +114,54 @@ fn a_form_with_hidden_state_gets_no_report() -> Result<(), BoxError> {
         error.to_string(),
         r#"a route didn't replay: click 1 led to a different state, on "stamped""#
     );
+    Ok(())
+}
+
+/// Can't answer anything.
+struct Down;
+
+impl Form for Down {
+    fn actions(&self, _: State) -> Result<Vec<String>, BoxError> {
+        Err("the portal is down".into())
+    }
+
+    fn next(&self, _: State, _: String) -> Result<State, BoxError> {
+        Err("the portal is down".into())
+    }
+}
+
+#[test]
+fn an_error_during_a_report_does_not_lose_the_search() -> Result<(), BoxError> {
+    let found = explore(&start(), 1_000, &Portal::Faulty)?;
+    let expected = found.report(&screens(), &Portal::Faulty)?;
+    let Err(stet::Error::Call(error)) = found.report(&screens(), &Down) else {
+        panic!("the form's error isn't a divergence")
+    };
+    assert_eq!(error.cause.unwrap().to_string(), "the portal is down");
+    assert_eq!(found.report(&screens(), &Portal::Faulty)?, expected);
+    Ok(())
+}
+
+#[test]
+fn threads_that_share_a_search_each_replay_through_their_own_form() -> Result<(), BoxError> {
+    let found = explore(&start(), 1_000, &Portal::Faulty)?;
+    let expected = found.report(&screens(), &Portal::Faulty)?;
+    let forms = [Portal::Faulty, Portal::Mended].repeat(2);
+    let barrier = Barrier::new(forms.len());
+    let check = |form: &Portal| {
+        barrier.wait();
+        for _ in 0..200 {
+            let report = found.report(&screens(), form);
+            match form {
+                Portal::Faulty => assert_eq!(report.unwrap(), expected),
+                Portal::Mended => assert!(matches!(report, Err(stet::Error::Failed(_)))),
+            }
+        }
+    };
+    thread::scope(|scope| {
+        for form in &forms {
+            scope.spawn(|| check(form));
+        }
+    });
     Ok(())
 }
