@@ -91,6 +91,7 @@ pub spec fn stand_for(ids: [Size], clicks: [Click], states: [State]) -> Bool {
 // Records all the clicks that can be made in the state that's next in line.
 pub fn Chart.record(edit self, clicks: [Click]) {
   require @links.size < @states.size
+  claim terminates
   claim (old @states).keys().is_prefix_of(@states.keys())
   claim @links.size == old @links.size + 1 and (old @links).is_prefix_of(@links)
   claim stand_for(@links[old @links.size], clicks, @states.keys())

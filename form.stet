@@ -29,6 +29,7 @@ pub port Form {
 
 // Tries each of a state's actions.
 pub fn clicks_from(state: State) -> List<Click> {
+  claim terminates
   claim Form.actions.calls.size == 1 and Form.next.calls.size == result.size
   claim any Form.actions(asked) returned actions {
     asked == state and actions == result.map(click => click.action)

@@ -58,10 +58,3 @@ pub spec fn Logic.can_finish(self, from: State) -> Bool {
 pub spec fn Logic.takes_at_least(self, from: State, to: State, clicks: Int) -> Bool {
   every fewer in 0..clicks { not @leads_in(from, to, fewer) }
 }
-
-// A way from a state begins with one of its clicks.
-pub proof fn Logic.first_click(self, from: State, choices: [Click], to: State, clicks: Int) {
-  require @has_clicks(from, choices), clicks > 0
-  claim @leads_in(from, to, clicks)
-    == any click in choices { @leads_in(click.state, to, clicks - 1) }
-}

@@ -32,11 +32,7 @@ pub spec fn reaches_goal(links: [List<Size>], is_goal: [Bool], from: Int) -> Boo
 }
 
 // A state reaches itself.
-pub proof fn reaches_itself(links: [List<Size>], id: Int) {
-  claim reaches(links, id, id)
-
-  prove reaches_in(links, id, id, Clicks { count: 0 }.count)
-}
+pub proof fn reaches_itself(links: [List<Size>], id: Int) { claim reaches(links, id, id) }
 
 // A state reaches whatever the states that it links to do.
 pub proof fn reaches_through(links: [List<Size>], from: Int, next: Int, to: Int) {

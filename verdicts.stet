@@ -34,6 +34,7 @@ pub spec fn are_right(verdicts: [Verdict], links: [List<Size>], is_ending: [Bool
 // each of the first few leads. The rest are open: nobody knows where they lead.
 pub fn judge(links: [List<Size>], is_ending: [Bool]) -> List<Verdict> {
   proved require fits(links, is_ending.size)
+  claim terminates
   claim are_right(result, links, is_ending)
 
   count = is_ending.size

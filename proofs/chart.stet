@@ -13,7 +13,6 @@ proof fn Chart.has_no_hidden_shortcut(self, logic: Logic, from: Size, to: Size, 
   decreases max(clicks, 0)
 
   if clicks > 0 and from < @links.size {
-    logic.first_click(@states.key_at(from), @answers[from], @states.key_at(to), clicks)
     prove every at, click in @answers[from] {
       if logic.leads_in(click.state, @states.key_at(to), clicks - 1) {
         @depths[to] <= @depths[from] + clicks
@@ -46,7 +45,6 @@ proof fn Chart.links_lead_in(self, logic: Logic, from: Size, to: Size, clicks: I
   decreases max(clicks, 0)
 
   if clicks > 0 and from < @links.size {
-    logic.first_click(@states.key_at(from), @answers[from], @states.key_at(to), clicks)
     prove every at, next in @links[from] {
       if reaches_in(@links, next, to, clicks - 1) {
         logic.leads_in(@answers[from][at].state, @states.key_at(to), clicks - 1)
@@ -97,7 +95,6 @@ proof fn Chart.links_follow(self, logic: Logic, from: Size, target: State, click
   decreases max(clicks, 0)
 
   if clicks > 0 and from < @links.size {
-    logic.first_click(@states.key_at(from), @answers[from], target, clicks)
     prove every at, click in @answers[from] {
       if logic.leads_in(click.state, target, clicks - 1) { @heads_for(from, target) }
     } by {
@@ -109,8 +106,6 @@ proof fn Chart.links_follow(self, logic: Logic, from: Size, target: State, click
         reach.reaches_through(@links, from, next, id)
       }
     }
-  } else {
-    reach.reaches_itself(@links, from)
   }
 }
 
