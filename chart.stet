@@ -93,6 +93,7 @@ pub fn Chart.record(edit self, clicks: [Click]) {
   require @links.size < @states.size
   claim terminates
   claim (old @states).keys().is_prefix_of(@states.keys())
+  claim @states.size <= old @states.size + clicks.size
   claim @links.size == old @links.size + 1 and (old @links).is_prefix_of(@links)
   claim stand_for(@links[old @links.size], clicks, @states.keys())
   claim @answers == old @answers + [clicks]

@@ -51,6 +51,7 @@ export fn explore(start: State, budget: u64) -> Exploration {
     }
   }
 
+  // So if the form behaves, what's proved about its chart is true of the form itself.
   claim every logic: Logic {
     if form_follows(logic) { result.is_of(logic) }
   }
@@ -68,12 +69,24 @@ export fn explore(start: State, budget: u64) -> Exploration {
 
   var chart = Chart.new(start), budget_left = budget
   while chart.next_in_line() is some(state) {
+    invariant chart.states.key_at(0) == start
     invariant every logic: Logic {
       if form_follows(logic) { chart.matches(logic) }
     }
 
     invariant form.clicks_from.calls.size
       == chart.states.keys()[..chart.links.size].count(each => not each.is_ending)
+
+    // The prover can do without this, but takes five times as long.
+    invariant every id, answer in chart.answers {
+      if chart.states.key_at(id).is_ending {
+        answer.size == 0
+      } else {
+        any form.clicks_from(asked) returned clicks {
+          asked == chart.states.key_at(id) and clicks == answer
+        }
+      }
+    }
 
     decreases (budget_left, chart.states.size - chart.links.size)
 
@@ -86,6 +99,16 @@ export fn explore(start: State, budget: u64) -> Exploration {
       break
     }
   }
+
+  with_verdicts(chart)
+}
+
+// Judges a chart once its search has stopped, which it never does at an ending.
+fn with_verdicts(take chart: Chart) -> Exploration {
+  proved require chart.links.size == chart.states.size
+    or not chart.states.key_at(chart.links.size).is_ending
+  claim terminates
+  claim identical(result.chart, chart)
 
   is_ending = chart.states.map(state => state.is_ending)
   judged = verdicts.judge(chart.links, is_ending)
