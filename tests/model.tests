@@ -140,6 +140,8 @@ fn compare_with_model(seed: Int) {
       expect findings.map(finding => finding.screen).sorted()
         == screens.filter(name => states.any(state => state.screen == name))
       expect findings.map(finding => finding.route.clicks.size).is_sorted()
+      ends = findings.map(finding => follow(arrows, finding.route)[finding.route.clicks.size])
+      expect ends == ends.sorted_by(state => best[state])
 
       for finding in findings {
         here = states.filter(state => state.screen == finding.screen)
