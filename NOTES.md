@@ -27,5 +27,6 @@
 - A state that offers no actions, and isn't an ending, is a trap.
 - Endings cost no budget. A budget of 0 is allowed, and leaves the start open unless it's an ending.
 - Among routes of the same length, the one whose actions the form listed first is reported.
-- Findings with shorter routes come first. Unreached screens are in the caller's order, once each.
+- States are listed nearest first, and so are findings. Ties are broken as they are for routes.
+- Unreached screens are in the caller's order, once each.
 - A screen that the form shows and the caller didn't list is explored and judged like any other.

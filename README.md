@@ -84,26 +84,60 @@ fn main() -> Result<(), BoxError> {
   such as the time. A form that breaks this is only noticed if a reported route doesn't replay.
 - **Only your sample actions are tried.** If the way out of a state needs an answer that you didn't
   list, the state is reported as a trap.
+- **If the budget ran out, the marked click may be too late.** There's no way to finish after it.
+  But if the state before it is unknown, a larger budget may show that the person was stranded
+  sooner.
 - **Every state that's found stays in memory.** A million small ones take about 2 seconds and 300 MB
   in an optimized build.
 - An error from your `Form` ends the call, and comes back as its error's `cause`.
 
 ## What's proved
-These are proved for any form and any budget, in terms of the answers that the form gave:
+**For any form and any budget,** in terms of the answers that the form gave:
 - A state is called a trap exactly when everything reachable from it was explored and none of it is
   an ending. It's said to be able to finish exactly when some clicks lead from it to an ending.
-- A state that the budget left open is unknown. The search keeps to its budget, and leaves a state
-  open only when that's used up.
-- Every trapped or unknown state has a finding on its screen, whose route is no longer than any way
-  to that state through the explored ones. Every finding's route ends in a state with its verdict.
+- A state that the budget left open is unknown, and nothing is unknown if none was left open.
+- The search ends, and keeps to its budget. It spends none on an ending or twice on one state, and
+  leaves a state open only when the budget is used up.
+- Every click of a route is one that the form gave during the search, from the state before it.
+- A screen with trapped states has exactly one finding for them, and likewise for unknown states.
+  The finding has their number, and a route to one of them. Its turning point is the first place on
+  that route with their verdict. Findings with shorter routes come first.
 - A listed screen is reported as unreached exactly when no state that was found is on it.
-- A form passes exactly when every state can finish and every listed screen was reached. While any
-  state is unknown, it fails only if it has a trap.
+- A form fails exactly when a trap was found, or nothing is unknown and a listed screen is
+  unreached. It's inconclusive exactly when something is unknown and no trap was found. Otherwise it
+  passes.
+- Making a report ends, and never panics.
+
+**For a form that behaves,** which means that it always gives the same answer to the same question.
+These are about the whole form, including the part that the budget didn't reach:
+- Every route replays, so `report` and `route_to` never fail with `Diverged`.
+- No way to a state is shorter than its route, and no way to any state that a finding counts is
+  shorter than the finding's.
+- A person can get to every state that was found. They really can finish from one that's said to
+  be able to, and really can't from a trap, or from a trap's turning point.
+- If the form passes, nobody can be stranded and every listed screen can be reached. If it fails,
+  somebody can be stranded or a listed screen can't be reached.
+- If nothing is unknown, every screen on which a person can be stranded has a finding, the unreached
+  screens are just the listed ones that nobody can reach, and a person could still finish right up
+  to the click that a trap's finding marks.
+
+proved.stet has the claims about a search and its report together, and logic.stet defines their
+terms.
+
+**Where the proofs stop:** "a person" only takes your sample actions, and stops at an ending.
+Nothing proves that your form behaves. The proofs take it that its calls return and that memory
+doesn't run out, and they don't cover the generated Rust that passes values in and out. A search may
+panic if it finds some four billion states.
 
 **Checked on every call:** a route is replayed through the form, click by click, before it's
 returned. If it doesn't replay exactly, the call fails.
 
-**Only tested:** that routes do replay on a form that behaves, that a route is still the shortest
-when unexplored states are counted, the order of findings, their counts and turning points, and the
-report's text. All but the text are compared with a plain model on a thousand random forms. The
-Rust caller's tests, which test/hosts.sh runs, include forms of a million states.
+**Only tested:**
+- Which of several equally short routes is reported, the order of findings whose routes are equally
+  short, and the order of `states_with` and of unreached screens. These are compared with a plain
+  model on a thousand random forms.
+- That an unreached screen is reported once if you list it twice.
+- What a `Diverged` says about the click that went differently, and the report's text, including
+  that the warning is printed beside the turning point.
+- Calls from Rust, which test/hosts.sh runs: errors from the form, threads that share an
+  `Exploration`, and forms of a million states.
