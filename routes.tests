@@ -28,6 +28,13 @@ test "an action that isn't offered isn't tried" with Form = ArrowForm(["a on b",
   expect Form.next.calls.size == 1
 }
 
+test "a route can't go on past an ending" with Form = ArrowForm(["a on done", "done on survey"]) {
+  clicks = ["done", "survey"].map(name => Click { action: "on", state: named(name) })
+  route = Route { start: named("a"), clicks }
+  expect replay(route) fails Diverged { at: 1, reached: none, .. }
+  expect Form.actions.calls.map(call => call.args.state) == [named("a")]
+}
+
 test "the message counts clicks from 1" {
   refused = Diverged { route: recorded(), at: 1, reached: none }
   strayed = Diverged { ..refused, reached: named("x") }
