@@ -17,18 +17,21 @@ pub data State {
 pub data Click { action: Text, state: State }
 
 // The form's own logic, which the caller provides. Its answers have to depend only on the
-// arguments.
+// arguments. It's never asked about an ending.
 pub port Form {
   // Lists sample actions for a state, such as "answer: yes" or "back". Only these are tried.
   actions(state: State) readonly -> List<Text>
+    proved require not state.is_ending
 
   // Returns the state that follows one of those actions. If the form refuses the action, return the
   // same state.
   next(state: State, action: Str) readonly -> State
+    proved require not state.is_ending
 }
 
 // Tries each of a state's actions.
 pub fn clicks_from(state: State) -> List<Click> {
+  proved require not state.is_ending
   claim terminates
   claim Form.actions.calls.size == 1 and Form.next.calls.size == result.size
   claim any Form.actions(asked) returned actions {
@@ -42,7 +45,7 @@ pub fn clicks_from(state: State) -> List<Click> {
   }
 
   claim every logic: Logic {
-    if form_follows(logic) and not state.is_ending { logic.has_clicks(state, result) }
+    if form_follows(logic) { logic.has_clicks(state, result) }
   }
 
   Form.actions(state).map(action => Click { action, state: Form.next(state, action) })

@@ -54,9 +54,9 @@ export fn replay(route: Route) fails Diverged {
     }
   }
 
-  // It never fails a good route on a form that behaves.
+  // On a form that behaves, it accepts just the routes that a person could take.
   claim every logic: Logic {
-    if route.is_real(logic) and form_follows(logic) { succeeds }
+    if form_follows(logic) { succeeds == route.is_real(logic) }
   }
 
   for at, click in route.clicks {
