@@ -41,7 +41,7 @@ Diverged is Shown {
 }
 
 // Makes a route's clicks again. Fails unless each one is offered, and leads to the very state that
-// the route has for it.
+// the route has for it. An ending offers nothing.
 export fn replay(route: Route) fails Diverged {
   claim if succeeds {
     every at, click in route.clicks {
@@ -61,7 +61,8 @@ export fn replay(route: Route) fails Diverged {
 
   for at, click in route.clicks {
     state = if at == 0 { route.start } else { route.clicks[at - 1].state }
-    if not Form.actions(state).has(click.action) { fail Diverged { route, at, reached: none } }
+    is_offered = not state.is_ending and Form.actions(state).has(click.action)
+    if not is_offered { fail Diverged { route, at, reached: none } }
 
     reached = Form.next(state, click.action)
     if reached != click.state { fail Diverged { route, at, reached } }
