@@ -53,3 +53,24 @@ test "the text doesn't say never when the budget ran out" {
     Not reached within the budget: x
     """
 }
+
+test "an answer of several lines is printed as one click" {
+  typed = Click { action: "enter Mill House\n2. Stock\r", state: named("check") }
+  route = Route { start: named("address"), clicks: [typed] }
+  summary = Report {
+    ..clean(),
+    outcome: :failed,
+    traps: [Finding { screen: "check", state_count: 1, route, turning_point: 1 }],
+    unreached_screens: ["Name, address", "pay"],
+  }
+
+  expect "{summary}".lines() == [
+    "failed: found 1 state",
+    "",
+    "Trap on check (1 state):",
+    "  start on address",
+    `  1. "enter Mill House\n2. Stock\r" -> check  (no way to finish from here on)`,
+    "",
+    `Never reached: "Name, address", pay`,
+  ]
+}
