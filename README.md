@@ -89,6 +89,9 @@ fn main() -> Result<(), BoxError> {
   sooner.
 - **Every state that's found stays in memory.** A million small ones take about 2 seconds and 300 MB
   in an optimized build.
+- The printed report puts a screen or an action in quotes, with Rust's escapes, if it could be
+  misread: when it's empty, has a character that isn't printable, such as a line break, or has stray
+  spaces or the report's own punctuation.
 - An error from your `Form` ends the call, and comes back as its error's `cause`.
 
 ## What's proved

@@ -1,5 +1,6 @@
 // What a search has to tell the form's authors.
 
+import ./names { shown }
 import ./routes { Route }
 
 // The result of a search, in a word.
@@ -57,7 +58,7 @@ Report is Shown {
 
     if not @unreached_screens.is_empty() {
       heading = if @unknown.is_empty() { "Never reached" } else { "Not reached within the budget" }
-      lines.extend(["", "{heading}: {@unreached_screens.join(", ")}"])
+      lines.extend(["", "{heading}: {@unreached_screens.map(screen => shown(screen)).join(", ")}"])
     }
 
     lines.join("\n")
@@ -66,11 +67,11 @@ Report is Shown {
 
 // Writes a heading and the route, with `warning` beside the turning point.
 fn Finding.lines(self, heading: Str, warning: Str) -> List<Text> {
-  var steps: List<Text> = ["  start on {@route.start.screen}"]
+  var steps: List<Text> = ["  start on {shown(@route.start.screen)}"]
   for at, click in @route.clicks {
-    steps.push("  {at + 1}. {click.action} -> {click.state.screen}")
+    steps.push("  {at + 1}. {shown(click.action)} -> {shown(click.state.screen)}")
   }
 
   steps[@turning_point].add("  ({warning})")
-  ["", "{heading} on {@screen} ({@state_count.with_noun("state", "states")}):"] + steps
+  ["", "{heading} on {shown(@screen)} ({@state_count.with_noun("state", "states")}):"] + steps
 }

@@ -2,6 +2,7 @@
 
 import ./form { Click, Form, State }
 import ./logic { Logic, form_follows }
+import ./names
 
 // A state to start in, and the clicks to make from there.
 pub data Route { start: State, clicks: List<Click> }
@@ -31,7 +32,7 @@ pub data Diverged {
 Diverged is Shown {
   fn text(self) -> Text {
     what = if @reached is some(state) {
-      "led to a different state, on \"{state.screen}\""
+      "led to a different state, on {names.quoted(state.screen)}"
     } else {
       "isn't offered"
     }

@@ -1,0 +1,31 @@
+// Prints the names that a form gives to its screens and actions. An action often holds a sample
+// answer, so a name can be any text at all.
+
+import unicode
+
+// Returns a name as it is, or in quotes if it could be misread in a report.
+pub fn shown(name: Str) -> Text {
+  if is_plain(name) { copy name } else { quoted(name) }
+}
+
+// Returns a name as a Rust string, with an escape for each character that isn't printable.
+pub fn quoted(name: Str) -> Text { "\"{name.char_list().map(escaped).join("")}\"" }
+
+// All of the name can be seen, and no part of it looks like the report's own punctuation.
+fn is_plain(name: Str) -> Bool {
+  not name.is_empty()
+    and name.char_list().all(unicode.is_printable)
+    and name == name.trim()
+    and not name.starts_with("\"")
+    and not ["  ", "->", ", "].any(separator => name.contains(separator))
+}
+
+fn escaped(char: Char) -> Text {
+  match char {
+    '\n' => `\n`
+    '\r' => `\r`
+    '\t' => `\t`
+    '"' | '\\' => "\\{char}"
+    else => if unicode.is_printable(char) { "{char}" } else { "\\u\{{Int(char).hex(1)}}" }
+  }
+}
