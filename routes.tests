@@ -28,6 +28,15 @@ test "an action that isn't offered isn't tried" with Form = ArrowForm(["a on b",
   expect Form.next.calls.size == 1
 }
 
+test "a divergence has the whole route" with Form = ArrowForm([each("a on x", "a off b")]) {
+  replay(recorded()) catch diverged {
+    expect diverged.route == recorded()
+    return
+  }
+
+  panic("the first click goes differently")
+}
+
 test "a route can't go on past an ending" with Form = ArrowForm(["a on done", "done on survey"]) {
   clicks = ["done", "survey"].map(name => Click { action: "on", state: named(name) })
   route = Route { start: named("a"), clicks }
