@@ -9,6 +9,16 @@
   tried, so a run gives the same answer on every machine.
 - **Does anything after an ending matter?** We take it that a person who has reached an ending has
   finished. An ending's actions are never tried, so a screen that only follows one is unreached.
+- **Should the library look for a form that keeps something outside its states?** Today only the
+  reported routes are replayed, so such a form can pass though it strands people, or get a false
+  trap. Asking every question again after the search would catch many such forms, but not all, and
+  would double the calls to the form.
+- **Does every screen in a chain need its own route?** Today it gets one, so a report's size is the
+  number of screens with a problem times their depth, which is gigabytes for a chain of thousands.
+  Giving routes only to the screens where a person is first stranded would keep a chain's report
+  small, but callers would have to ask for the others.
+- **Should a marked click say when it may be too late?** If the state before it is unknown, the
+  person may have been stranded sooner. Today the printed route looks the same either way.
 
 ## Rules that must always hold
 1. **No false alarm.** A state is called a trap only when everything reachable from it has been
@@ -21,6 +31,7 @@
 5. **Every reported sequence is a shortest one.**
 6. **A screen is reported as unreached exactly when** the caller listed it and no state that was
    found is on it.
+7. **The form is never asked about an ending.**
 
 ## Other rules
 - Two states are the same only if their screens, saved bytes and ending flags are all equal.

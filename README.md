@@ -78,21 +78,26 @@ fn main() -> Result<(), BoxError> {
 | `.report(&screens, &form)` | Gives the traps and the unknown states by screen, with a shortest route to each screen's nearest, and the listed screens that weren't reached. Its outcome is `Passed`, `Failed` or, if the budget ran out with no trap found, `Inconclusive`. |
 | `.verdict_of(&state)`, `.states_with(verdict)` | Look up single states. |
 | `.route_to(&state, &form)` | Gives a shortest route to any state that was found. |
-| `replay(&route, &form)` | Makes a route's clicks again, and fails with `Diverged` if one goes differently. |
+| `replay(&route, &form)` | Makes a route's clicks again, and fails with `Diverged` if one goes differently or comes after an ending. |
 
 - **A state has to hold all that decides what happens next,** and nothing that changes by itself,
-  such as the time. A form that breaks this is only noticed if a reported route doesn't replay.
+  such as the time. A form that breaks this can pass when it shouldn't, or get a false trap. It's
+  only noticed if a reported route doesn't replay, and a form that passes has no routes.
 - **Only your sample actions are tried.** If the way out of a state needs an answer that you didn't
   list, the state is reported as a trap.
 - **If the budget ran out, the marked click may be too late.** There's no way to finish after it.
   But if the state before it is unknown, a larger budget may show that the person was stranded
   sooner.
 - **Every state that's found stays in memory.** A million small ones take about 2 seconds and 300 MB
-  in an optimized build.
+  in an optimized build. The budget counts the states that are tried, and each of those can find as
+  many more as it has actions.
+- **Keep numbers and answers out of a screen's name,** and put them in `saved`. Each screen with a
+  problem gets a whole route of its own, so a chain of 4,000 screens such as `row/1`, `row/2` and so
+  on makes a report of 2.5 GB, and twice as many take four times that.
 - The printed report puts a screen or an action in quotes, with Rust's escapes, if it could be
   misread: when it's empty, has a character that isn't printable, such as a line break, or has stray
   spaces or the report's own punctuation.
-- An error from your `Form` ends the call, and comes back as its error's `cause`.
+- An error from your `Form` ends the call, and comes back as the `cause` of a `CallError`.
 
 ## What's proved
 **For any form and any budget,** in terms of the answers that the form gave:
@@ -101,6 +106,7 @@ fn main() -> Result<(), BoxError> {
 - A state that the budget left open is unknown, and nothing is unknown if none was left open.
 - The search ends, and keeps to its budget. It spends none on an ending or twice on one state, and
   leaves a state open only when the budget is used up.
+- The form is never asked about an ending, in a search or in a replay.
 - Every click of a route is one that the form gave during the search, from the state before it.
 - A screen with trapped states has exactly one finding for them, and likewise for unknown states.
   The finding has their number, and a route to one of them. Its turning point is the first place on
@@ -113,7 +119,8 @@ fn main() -> Result<(), BoxError> {
 
 **For a form that behaves,** which means that it always gives the same answer to the same question.
 These are about the whole form, including the part that the budget didn't reach:
-- Every route replays, so `report` and `route_to` never fail with `Diverged`.
+- Every route replays, so `report` and `route_to` never fail with `Diverged`. Given a route of your
+  own, `replay` accepts it exactly when a person could take it.
 - No way to a state is shorter than its route, and no way to any state that a finding counts is
   shorter than the finding's.
 - A person can get to every state that was found. They really can finish from one that's said to
@@ -139,8 +146,9 @@ returned. If it doesn't replay exactly, the call fails.
 - Which of several equally short routes is reported, the order of findings whose routes are equally
   short, and the order of `states_with` and of unreached screens. These are compared with a plain
   model on a thousand random forms.
-- That an unreached screen is reported once if you list it twice.
-- What a `Diverged` says about the click that went differently, and the report's text, including
-  that the warning is printed beside the turning point.
+- That `states_with` lists a state once, and that an unreached screen is reported once if you list
+  it twice.
+- What a `Diverged` says about the click that went differently, and the report's text. A thousand
+  random reports with awkward names are printed and read back, down to the marked click.
 - Calls from Rust, which test/hosts.sh runs: errors from the form, threads that share an
   `Exploration`, and forms of a million states.
