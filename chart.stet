@@ -6,8 +6,9 @@ import ./form { Click, State }
 import ./logic { Logic }
 import ./reach { Clicks, fits, has_no_shortcut, is_link, reaches, reaches_in }
 
-// How a state was first reached.
-type Arrival { from: Size, action: Text }
+// A click that was recorded: the id of the state that it's made from, and its position among that
+// state's actions.
+pub data Link { from: Size, at: Size }
 
 // A state's id is its position in `states`, and the start's is 0. States are explored in that
 // order, so those that have no entry in `links` yet are the search's queue.
@@ -15,8 +16,12 @@ pub type Chart {
   pub readonly states: Set<State>,
   // The ids that each explored state leads to, one for each of its actions.
   pub readonly links: List<List<Size>>,
-  // One for each state. Only the start has none.
-  arrivals: List<Arrival?>,
+  // The different lists of actions that were offered. Most states on a screen share one.
+  menus: Set<List<Text>>,
+  // The position in `menus` of each explored state's actions.
+  menu_ids: List<Size>,
+  // How each state was first reached. Only the start has none.
+  arrivals: List<Link?>,
   // How many clicks each state is from the start.
   pub readonly depths: ProofOnly<List<Size>>,
   // The clicks that were recorded for each explored state, just as the form gave them.
@@ -29,10 +34,13 @@ pub type Chart {
   claim has_no_shortcut(@links, @depths)
   claim @answers.size == @links.size
   claim every id in 0..@links.size { stand_for(@links[id], @answers[id], @states.keys()) }
-  claim arrive_by(@arrivals, @answers, @states.keys())
+  claim @menu_ids.size == @links.size
+  claim every id, menu_id in @menu_ids {
+    menu_id < @menus.size and are_actions_of(@menus.key_at(menu_id), @answers[id])
+  }
 
 // Each state but the start was reached by a link from an earlier one, which is one click nearer.
-spec fn are_arrivals(arrivals: [Arrival?], depths: [Size], links: [List<Size>]) -> Bool {
+spec fn are_arrivals(arrivals: [Link?], depths: [Size], links: [List<Size>]) -> Bool {
   arrivals.size == depths.size >= 1
     and arrivals[0] is none
     and depths[0] == 0
@@ -40,20 +48,18 @@ spec fn are_arrivals(arrivals: [Arrival?], depths: [Size], links: [List<Size>]) 
       arrivals[id] is some(arrival)
         and arrival.from < id
         and depths[id] <= id
-        and is_link(links, arrival.from, id)
+        and leads_to(links, arrival, id)
         and depths[id] == depths[arrival.from] + 1
     }
 }
 
-// Each arrival is one of the clicks that were recorded for the state that it's from.
-spec fn arrive_by(arrivals: [Arrival?], answers: [List<Click>], states: [State]) -> Bool {
-  arrivals.size == states.size and every id in 0..arrivals.size {
-    if arrivals[id] is some(arrival) {
-      arrival.from < answers.size and any click in answers[arrival.from] {
-        click.action == arrival.action and click.state == states[id]
-      }
-    }
-  }
+// The link is one of these, and leads to this state.
+spec fn leads_to(links: [List<Size>], link: Link, to: Int) -> Bool {
+  link.from < links.size and link.at < links[link.from].size and links[link.from][link.at] == to
+}
+
+spec fn are_actions_of(actions: [Text], clicks: [Click]) -> Bool {
+  actions.size == clicks.size and every at, click in clicks { actions[at] == click.action }
 }
 
 // States are in order of depth, and none is more than a click deeper than the next in line.
@@ -70,6 +76,8 @@ pub fn Chart.new(start: State) -> Chart {
   Chart {
     states: Set.of([start]),
     links: [],
+    menus: Set(),
+    menu_ids: [],
     arrivals: [none],
     depths: proof_only([0]),
     answers: proof_only([]),
@@ -101,21 +109,32 @@ pub fn Chart.record(edit self, clicks: [Click]) {
   from = @links.size
   @answers = proof_only(@answers + [clicks])
   var targets = List<Size>()
-  for click in clicks {
+  for at, click in clicks {
     invariant @arrivals.size == @states.size and @depths.size == @states.size
-    invariant arrive_by(@arrivals, @answers, @states.keys())
 
     if @states.position(click.state) is some(id) {
       targets.push(id)
     } else {
       targets.push(@states.size)
       @states.add(click.state)
-      @arrivals.push(Arrival { from, action: click.action })
+      @arrivals.push(Link { from, at })
       @depths = proof_only(@depths + [@depths[from] + 1])
     }
   }
 
   @links.push(targets)
+
+  menu = clicks.map(click => click.action)
+  @menu_ids.push(@menus.position(menu) else @menus.size)
+  if @menu_ids[from] == @menus.size { @menus.put(menu) }
+}
+
+// Returns the action that a link stands for.
+pub fn Chart.action_of(self, link: Link) -> Str {
+  require link.from < @links.size and link.at < @links[link.from].size
+  claim result == @answers[link.from][link.at].action
+
+  @menus.key_at(@menu_ids[link.from])[link.at]
 }
 
 // The state was explored, and this is one of the clicks that were recorded for it.
@@ -157,7 +176,7 @@ pub fn Chart.clicks_to(self, id: Size) -> List<Click> {
 
     decreases at
 
-    clicks.push(Click { action: arrival.action, state: @states.key_at(at) })
+    clicks.push(Click { action: @action_of(arrival), state: @states.key_at(at) })
     at = arrival.from
   }
 

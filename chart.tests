@@ -38,3 +38,13 @@ test "the way to a state is the first of the shortest" {
   expect chart.clicks_to(0) == []
   expect chart.clicks_to(3) == [click("direct", "c"), click("last", "d")]
 }
+
+test "every link keeps its action, whether or not it found a new state" {
+  var chart = Chart.new(on("a"))
+  chart.record([click("on", "b"), click("back", "a")])
+  chart.record([click("back", "a"), click("on", "c")])
+  chart.record([click("on", "c"), click("back", "b")])
+  actions = [0, 1, 2].map(from => [0, 1].map(at => copy chart.action_of(Link { from, at })))
+  expect actions == [["on", "back"], ["back", "on"], ["on", "back"]]
+  expect chart.menus.size == 2
+}
