@@ -1,10 +1,11 @@
 // Finds the states of an online form from which a person can never finish.
 
-part proofs/deadends
+part by_mistake, proofs/deadends
 
-import ./chart { Chart, stand_for }
-import ./form { Form, State }
+import ./chart { Chart, Link, stand_for }
+import ./form { Click, Form, State }
 import ./logic { Logic, form_follows }
+import ./mistakes { Cause, Mistake, MistakeReport }
 import ./reach { reaches, reaches_in }
 import ./report { Finding, Report }
 import ./routes { Diverged, Route }

@@ -29,8 +29,9 @@ pub ArrowForm is Form {
   }
 }
 
-// "pay/2" is a state on the screen "pay", and any state on the screen "done" is an ending.
+// "pay/2" is a state on the screen "pay" that has saved "2". Any state on the screen "done" is an
+// ending.
 pub fn named(name: Str) -> State {
-  (screen, _) = name.cut('/')
-  State { screen, saved: copy name.bytes, is_ending: screen == "done" }
+  (screen, saved) = name.cut('/')
+  State { screen, saved: copy (saved else "").bytes, is_ending: screen == "done" }
 }

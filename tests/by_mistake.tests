@@ -1,0 +1,110 @@
+// Reports by mistake on small forms, as a caller gets them.
+
+import ../deadends
+import ../form { Form }
+import ../helpers { ArrowForm, named }
+import ../mistakes { Mistake, MistakeReport }
+import ../routes { Diverged, Route }
+
+// Every form here starts at "a".
+fn report_on(budget: u64 = 100, screens: [Text] = []) -> MistakeReport {
+  deadends.explore(named("a"), budget).report_by_mistake(screens)
+}
+
+// Gives each mistake's screen, action and count, whether it's sure, and its route's actions.
+fn outline(summary: MistakeReport) -> List<Text> {
+  summary.mistakes.map(mistake => {
+    kind = if mistake.is_sure { "sure" } else { "possible" }
+    actions = mistake.route.clicks.map(click => click.action).join(" ")
+    "{mistake.screen} {mistake.action else "-"}: {mistake.state_count} {kind}, by {actions}"
+  })
+}
+
+fn two_ways_in() -> ArrowForm {
+  ArrowForm(["a go b", "a skip stuck", "b quit stuck", "b send done"])
+}
+
+test "two ways into one trap are two mistakes" with Form = two_ways_in() {
+  summary = report_on()
+  expect outline(summary) == ["a skip: 1 sure, by skip", "b quit: 1 sure, by go quit"]
+  expect summary.outcome == :failed and summary.state_count == 4 and summary.unknown_count == 0
+}
+
+test "one action on one screen is one mistake, wherever it leads"
+    with Form = ArrowForm([
+      "a one b/1",
+      "a two b/2",
+      "a three b/3",
+      "b/1 next done",
+      "b/2 next c/2",
+      "b/2 help done",
+      "b/3 next d/3",
+      "b/3 help done",
+    ]) {
+  expect outline(report_on()) == ["b next: 2 sure, by two next"]
+}
+
+test "a state that lists an action twice counts once"
+    with Form = ArrowForm(["a quit stuck", "a skip stuck", "a quit stuck", "a send done"]) {
+  expect outline(report_on()) == ["a quit: 1 sure, by quit", "a skip: 1 sure, by skip"]
+}
+
+fn long_way_down() -> ArrowForm {
+  ArrowForm(["a left b", "a right done", "b drop stuck", "b on c", "c on d"])
+}
+
+test "a larger budget may show that the real mistake came sooner" with Form = long_way_down() {
+  expect outline(report_on(3)) == ["b drop: 1 possible, by left drop"]
+  expect report_on(3).unknown_count == 2 and report_on(3).outcome == :failed
+  expect outline(report_on(100)) == ["a left: 1 sure, by left"]
+}
+
+test "a sure mistake counts only its sure clicks"
+    with Form = ArrowForm([
+      "a x p/1",
+      "a y p/2",
+      "p/1 drop stuck",
+      "p/1 on far",
+      "p/2 drop stuck",
+      "p/2 send done",
+      "far on done",
+    ]) {
+  expect outline(report_on(4)) == ["p drop: 1 sure, by y drop"] and report_on(4).unknown_count == 2
+  expect outline(report_on(100)) == ["p drop: 2 sure, by x drop"]
+}
+
+test "a click that isn't counted doesn't move its mistake up"
+    with Form = ArrowForm([
+      "a x p/1",
+      "a y q",
+      "a z p/2",
+      "p/1 drop stuck",
+      "p/1 on far",
+      "q quit stuck",
+      "q on far",
+      "p/2 drop stuck",
+      "p/2 send done",
+    ]) {
+  expect outline(report_on(5)) == ["q quit: 1 possible, by y quit", "p drop: 1 sure, by z drop"]
+}
+
+test "a start that's a trap is the only mistake" with Form = ArrowForm(["a go b"]) {
+  route = Route { start: named("a"), clicks: [] }
+  expect report_on().mistakes
+    == [Mistake { screen: "a", action: none, is_sure: true, state_count: 0, route }]
+}
+
+test "with no mistake, the budget and the screens decide" with Form = ArrowForm(["a send done"]) {
+  expect report_on(screens: ["a", "done"]).outcome == :passed
+  expect report_on(0, ["done"]).outcome == :inconclusive
+
+  summary = report_on(screens: ["lost", "a", "gone", "lost"])
+  expect summary.outcome == :failed and summary.unreached_screens == ["lost", "gone"]
+}
+
+test "there's no report if a mistake's last click doesn't replay" with Form = two_ways_in() {
+  found = deadends.explore(named("a"), 100)
+  with Form = ArrowForm(["a go b", "a skip stuck", "b quit a", "b send done"]) {
+    expect found.report_by_mistake([]) fails Diverged { at: 1, .. }
+  }
+}
