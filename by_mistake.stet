@@ -3,41 +3,58 @@
 part of deadends
 
 // Sums up the problems by mistake. `screens` lists those that a person is meant to be able to
-// reach. Each route is replayed through the form first.
-export fn Exploration.report_by_mistake(self, screens: [Text]) -> MistakeReport fails Diverged {
-  mistakes = @mistakes()
+// reach, and `accepted` the mistakes that are known and shouldn't fail the form. Each route is
+// replayed through the form first.
+export fn Exploration.report_by_mistake(self, screens: [Text], accepted: [Cause]) -> MistakeReport
+    fails Diverged {
+  entries = Set.of(accepted)
+  tallies = @group_by_cause()
+  mistakes = if @verdicts[0] == :trap { [@mistake_at_start()] } else { @mistakes(tallies, entries) }
+  accepted_not_found = entries.keys().filter(entry => not tallies.has(entry))
   unknown_count = @verdicts.count(verdict => verdict == :unknown)
   unreached_screens = @unreached(screens)
-  outcome = report.outcome_for(mistakes.size > 0, unknown_count > 0, unreached_screens.size > 0)
+  outcome = report.outcome_for(
+    mistakes.any(mistake => not mistake.is_accepted),
+    unknown_count > 0,
+    unreached_screens.size > 0 or accepted_not_found.size > 0,
+  )
+
   MistakeReport {
     outcome,
     state_count: @chart.states.size,
     mistakes,
+    accepted_not_found,
     unknown_count,
     unreached_screens,
   }
 }
 
-fn Exploration.mistakes(self) -> List<Mistake> {
-  if @verdicts[0] == :trap { return [@mistake_at_start()] }
+fn Exploration.mistake_at_start(self) -> Mistake {
+  route = @replayed_route(0)
+  Mistake {
+    screen: route.start.screen,
+    action: none,
+    is_sure: true,
+    is_accepted: false,
+    state_count: 0,
+    route,
+  }
+}
 
+fn Exploration.mistakes(self, tallies: Map<Cause, Tally>, accepted: Set<Cause>) -> List<Mistake> {
   var mistakes = List<Mistake>()
-  for cause, tally in @group_by_cause() {
+  for cause, tally in tallies {
     mistakes.push(Mistake {
       screen: cause.screen,
       action: cause.action,
       is_sure: @verdicts[tally.first.from] == :can_finish,
+      is_accepted: accepted.has(cause),
       state_count: tally.state_count,
       route: @replayed_route_through(tally.first),
     })
   }
 
   mistakes
-}
-
-fn Exploration.mistake_at_start(self) -> Mistake {
-  route = @replayed_route(0)
-  Mistake { screen: route.start.screen, action: none, is_sure: true, state_count: 0, route }
 }
 
 // The shortest route to the trap itself may end with some other click, so it won't do here.

@@ -3,7 +3,7 @@
 import ./report { Outcome }
 import ./routes { Route }
 
-// An action, and the screen that it's made on.
+// An action, and the screen that it's made on. A caller lists these to accept mistakes.
 pub data Cause { screen: Text, action: Text }
 
 // All the stranding clicks that have the same screen and action, wherever they lead. A stranding
@@ -15,6 +15,8 @@ pub data Mistake {
   // A person could still finish before one of the clicks, and only such clicks are counted.
   // Otherwise they're all made from unknown states, and the real mistake may come sooner.
   is_sure: Bool,
+  // The caller listed its screen and action, so it doesn't fail the form.
+  is_accepted: Bool,
   // How many states the counted clicks are made from.
   state_count: Size,
   // The shortest route that ends with a counted click.
@@ -26,8 +28,11 @@ pub data MistakeReport {
   outcome: Outcome,
   // How many different states were found.
   state_count: Size,
-  // Those with shorter routes come first.
+  // Those with shorter routes come first, whether or not they're accepted.
   mistakes: List<Mistake>,
+  // The accepted entries that match no mistake. If any state is unknown, a larger budget may find
+  // their mistakes.
+  accepted_not_found: List<Cause>,
   // How many states are unknown. It's 0 exactly when every reachable state was explored.
   unknown_count: Size,
   // The listed screens that no state was on. If any state is unknown, a larger budget may reach

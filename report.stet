@@ -3,7 +3,9 @@
 import ./names { shown }
 import ./routes { Route }
 
-// The result of a search, in a word.
+// The result of a search, in a word. A report by mistake leaves aside the traps that only accepted
+// mistakes lead into, and treats an accepted entry that matches nothing as it does an unreached
+// screen.
 pub type Outcome =
   // Every reachable state was explored and can finish, and every listed screen was reached.
   | passed

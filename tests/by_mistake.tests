@@ -3,13 +3,15 @@
 import ../deadends
 import ../form { Form }
 import ../helpers { ArrowForm, named }
-import ../mistakes { Mistake, MistakeReport }
+import ../mistakes { Cause, Mistake, MistakeReport }
 import ../routes { Diverged, Route }
 
 // Every form here starts at "a".
-fn report_on(budget: u64 = 100, screens: [Text] = []) -> MistakeReport {
-  deadends.explore(named("a"), budget).report_by_mistake(screens)
+fn report_on(budget: u64 = 100, screens: [Text] = [], accepted: [Cause] = []) -> MistakeReport {
+  deadends.explore(named("a"), budget).report_by_mistake(screens, accepted)
 }
+
+fn on(screen: Str, action: Str) -> Cause { Cause { screen, action } }
 
 // Gives each mistake's screen, action and count, whether it's sure, and its route's actions.
 fn outline(summary: MistakeReport) -> List<Text> {
@@ -88,10 +90,14 @@ test "a click that isn't counted doesn't move its mistake up"
   expect outline(report_on(5)) == ["q quit: 1 possible, by y quit", "p drop: 1 sure, by z drop"]
 }
 
-test "a start that's a trap is the only mistake" with Form = ArrowForm(["a go b"]) {
+test "a start that's a trap is the only mistake, and can't be accepted"
+    with Form = ArrowForm(["a go b"]) {
   route = Route { start: named("a"), clicks: [] }
-  expect report_on().mistakes
-    == [Mistake { screen: "a", action: none, is_sure: true, state_count: 0, route }]
+  summary = report_on(accepted: [on("a", "go"), on("a", "")])
+  expect summary.mistakes == [
+    Mistake { screen: "a", action: none, is_sure: true, is_accepted: false, state_count: 0, route },
+  ]
+  expect summary.outcome == :failed and summary.accepted_not_found == [on("a", "go"), on("a", "")]
 }
 
 test "with no mistake, the budget and the screens decide" with Form = ArrowForm(["a send done"]) {
@@ -105,6 +111,31 @@ test "with no mistake, the budget and the screens decide" with Form = ArrowForm(
 test "there's no report if a mistake's last click doesn't replay" with Form = two_ways_in() {
   found = deadends.explore(named("a"), 100)
   with Form = ArrowForm(["a go b", "a skip stuck", "b quit a", "b send done"]) {
-    expect found.report_by_mistake([]) fails Diverged { at: 1, .. }
+    expect found.report_by_mistake([], []) fails Diverged { at: 1, .. }
+    expect found.report_by_mistake([], [on("b", "quit")]) fails Diverged { at: 1, .. }
   }
+}
+
+test "a form passes once all its mistakes are accepted" with Form = two_ways_in() {
+  found = deadends.explore(named("a"), 100)
+  expect found.report_by_mistake([], [on("a", "skip")]).outcome == :failed
+
+  summary = found.report_by_mistake([], [on("b", "quit"), on("a", "skip")])
+  expect summary.outcome == :passed and summary.mistakes.all(mistake => mistake.is_accepted)
+  expect outline(summary) == outline(report_on())
+  expect found.verdict_of(named("stuck")) == :trap
+}
+
+test "an entry that matches nothing fails a form" with Form = two_ways_in() {
+  stale = each(on("a", "go"), on("a", "quit"), on("A", "skip"), on("a", "skip "), on("skip", "a"))
+  summary =
+    report_on(accepted: [on("z", "z"), on("a", "skip"), stale, on("b", "quit"), on("z", "z")])
+  expect summary.outcome == :failed and summary.accepted_not_found == [on("z", "z"), stale]
+  expect report_on(accepted: [on("a", "skip"), on("b", "quit"), stale]).outcome == :failed
+}
+
+test "a short budget is inconclusive, whatever is accepted" with Form = long_way_down() {
+  expect report_on(3, accepted: [on("b", "drop")]).outcome == :inconclusive
+  expect report_on(3, ["d"], [on("b", "drop"), on("a", "left")]).outcome == :inconclusive
+  expect report_on(100, accepted: [on("b", "drop")]).outcome == :failed
 }
