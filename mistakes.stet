@@ -1,6 +1,7 @@
 // What a search has to tell the form's authors, by the mistakes that they have to mend.
 
-import ./report { Outcome }
+import ./names { shown }
+import ./report { Outcome, states }
 import ./routes { Route }
 
 // An action, and the screen that it's made on. A caller lists these to accept mistakes.
@@ -38,4 +39,57 @@ pub data MistakeReport {
   // The listed screens that no state was on. If any state is unknown, a larger budget may reach
   // them.
   unreached_screens: List<Text>,
+}
+
+MistakeReport is Shown {
+  fn text(self) -> Text {
+    var lines: List<Text> = [report.first_line(@outcome, @state_count)], accepted = List<Text>()
+    for mistake in @mistakes {
+      if mistake.is_accepted {
+        accepted.push(mistake.heading())
+      } else {
+        lines.append(mistake.lines())
+      }
+    }
+
+    not_found =
+      @accepted_not_found.map(entry => "Accepted but not found {place(entry.screen, entry.action)}")
+    if not accepted.is_empty() { lines.append([""] + accepted) }
+    if not not_found.is_empty() { lines.append([""] + not_found) }
+    if @unknown_count > 0 { lines.extend(["", "Unknown: {states(@unknown_count)}"]) }
+    lines.append(report.unreached_lines(@unreached_screens, @unknown_count == 0))
+    lines.join("\n")
+  }
+}
+
+table title(is_accepted: Bool, is_sure: Bool) -> Str {
+  false | true  => "Mistake"
+  false | false => "Possible mistake"
+  true  | true  => "Accepted mistake"
+  true  | false => "Accepted possible mistake"
+}
+
+fn place(screen: Str, action: Str) -> Text { "on {shown(screen)}, by {shown(action)}" }
+
+fn Mistake.heading(self) -> Text {
+  action = @action else return "Mistake at the start"
+  "{title(@is_accepted, @is_sure)} {place(@screen, action)} ({states(@state_count)})"
+}
+
+// Writes a heading, the route, and what its last click did to the saved bytes.
+fn Mistake.lines(self) -> List<Text> {
+  clicks = @route.clicks
+  warning = "no way to finish from here on{if @is_sure { "" } else { ", and perhaps sooner" }}"
+  var lines = ["", "{@heading()}:"] + report.route_lines(@route, clicks.size, warning)
+  if clicks.last() is some(last) {
+    before = if clicks.size == 1 { @route.start } else { clicks[clicks.size - 2].state }
+    lines.extend([saved_line("before", before.saved), saved_line("after", last.state.saved)])
+  }
+
+  lines
+}
+
+fn saved_line(when: Str, saved: [u8]) -> Text {
+  if saved.utf8() is some(text) { return "  saved {when}: {shown(text)}" }
+  "  saved {when} (hex): {saved.map(byte => Int(byte).hex(2)).join(" ")}"
 }

@@ -49,7 +49,7 @@ pub table outcome_for(has_trap: Bool, has_unknown: Bool, has_unreached: Bool) ->
 
 Report is Shown {
   fn text(self) -> Text {
-    var lines: List<Text> = ["{@outcome}: found {@state_count.with_noun("state", "states")}"]
+    var lines: List<Text> = [first_line(@outcome, @state_count)]
     for finding in @traps {
       lines.append(finding.lines("Trap", "no way to finish from here on"))
     }
@@ -58,22 +58,39 @@ Report is Shown {
       lines.append(finding.lines("Unknown", "no known way to finish"))
     }
 
-    if not @unreached_screens.is_empty() {
-      heading = if @unknown.is_empty() { "Never reached" } else { "Not reached within the budget" }
-      lines.extend(["", "{heading}: {@unreached_screens.map(screen => shown(screen)).join(", ")}"])
-    }
-
+    lines.append(unreached_lines(@unreached_screens, @unknown.is_empty()))
     lines.join("\n")
   }
 }
 
 // Writes a heading and the route, with `warning` beside the turning point.
 fn Finding.lines(self, heading: Str, warning: Str) -> List<Text> {
-  var steps: List<Text> = ["  start on {shown(@route.start.screen)}"]
-  for at, click in @route.clicks {
+  ["", "{heading} on {shown(@screen)} ({states(@state_count)}):"]
+    + route_lines(@route, @turning_point, warning)
+}
+
+pub fn states(count: Size) -> Text { count.with_noun("state", "states") }
+
+pub fn first_line(outcome: Outcome, state_count: Size) -> Text {
+  "{outcome}: found {states(state_count)}"
+}
+
+// Writes a route, with `warning` beside the step that this many clicks come to.
+pub fn route_lines(route: Route, marked: Size, warning: Str) -> List<Text> {
+  require marked <= route.clicks.size
+
+  var steps: List<Text> = ["  start on {shown(route.start.screen)}"]
+  for at, click in route.clicks {
     steps.push("  {at + 1}. {shown(click.action)} -> {shown(click.state.screen)}")
   }
 
-  steps[@turning_point].add("  ({warning})")
-  ["", "{heading} on {shown(@screen)} ({@state_count.with_noun("state", "states")}):"] + steps
+  steps[marked].add("  ({warning})")
+  steps
+}
+
+// Writes a blank line and the screens, or nothing if there are none.
+pub fn unreached_lines(screens: [Text], is_complete: Bool) -> List<Text> {
+  if screens.is_empty() { return [] }
+  heading = if is_complete { "Never reached" } else { "Not reached within the budget" }
+  ["", "{heading}: {screens.map(screen => shown(screen)).join(", ")}"]
 }

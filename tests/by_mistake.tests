@@ -44,6 +44,7 @@ test "one action on one screen is one mistake, wherever it leads"
       "b/3 help done",
     ]) {
   expect outline(report_on()) == ["b next: 2 sure, by two next"]
+  expect "{report_on()}".lines()[2] == "Mistake on b, by next (2 states):"
 }
 
 test "a state that lists an action twice counts once"
@@ -138,4 +139,92 @@ test "a short budget is inconclusive, whatever is accepted" with Form = long_way
   expect report_on(3, accepted: [on("b", "drop")]).outcome == :inconclusive
   expect report_on(3, ["d"], [on("b", "drop"), on("a", "left")]).outcome == :inconclusive
   expect report_on(100, accepted: [on("b", "drop")]).outcome == :failed
+}
+
+test "the text shows which answer went stale"
+    with Form = ArrowForm([
+      "details continue payment",
+      "payment pay done",
+      "payment back details/expired",
+      "details/expired continue payment/expired",
+      "payment/expired pay payment/expired",
+      "payment/expired back details/expired",
+    ]) {
+  expect "{deadends.explore(named("details"), 100).report_by_mistake([], [])}" == """
+    failed: found 5 states
+
+    Mistake on payment, by back (1 state):
+      start on details
+      1. continue -> payment
+      2. back -> details  (no way to finish from here on)
+      saved before: ""
+      saved after: expired
+    """
+}
+
+test "an accepted mistake takes one line" with Form = two_ways_in() {
+  expect "{report_on(accepted: [on("b", "quit"), on("a", "skip")])}" == """
+    passed: found 4 states
+
+    Accepted mistake on a, by skip (1 state)
+    Accepted mistake on b, by quit (1 state)
+    """
+}
+
+test "mistakes that aren't accepted are printed first" with Form = two_ways_in() {
+  expect "{report_on(100, ["help"], [on("a", "go"), on("a", "skip"), on("a", "go")])}" == """
+    failed: found 4 states
+
+    Mistake on b, by quit (1 state):
+      start on a
+      1. go -> b
+      2. quit -> stuck  (no way to finish from here on)
+      saved before: ""
+      saved after: ""
+
+    Accepted mistake on a, by skip (1 state)
+
+    Accepted but not found on a, by go
+
+    Never reached: help
+    """
+}
+
+test "the text says when a mistake is only possible" with Form = long_way_down() {
+  expect "{report_on(3)}" == """
+    failed: found 5 states
+
+    Possible mistake on b, by drop (1 state):
+      start on a
+      1. left -> b
+      2. drop -> stuck  (no way to finish from here on, and perhaps sooner)
+      saved before: ""
+      saved after: ""
+
+    Unknown: 2 states
+    """
+
+  expect "{report_on(3, ["d"], [on("a", "left"), on("b", "drop"), on("c", "on")])}" == """
+    inconclusive: found 5 states
+
+    Accepted possible mistake on b, by drop (1 state)
+
+    Accepted but not found on a, by left
+    Accepted but not found on c, by on
+
+    Unknown: 2 states
+
+    Not reached within the budget: d
+    """
+}
+
+test "a mistake at the start has no saved bytes to show" with Form = ArrowForm(["a go b"]) {
+  expect "{report_on(accepted: [on("a", "go")])}" == """
+    failed: found 2 states
+
+    Mistake at the start:
+      start on a  (no way to finish from here on)
+
+    Accepted but not found on a, by go
+    """
 }
