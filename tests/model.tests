@@ -2,8 +2,9 @@
 
 import random
 import ../deadends
-import ../form { Form, State }
+import ../form { Click, Form, State }
 import ../helpers { Arrow, ArrowForm, named }
+import ../mistakes { Cause, Mistake, MistakeReport }
 import ../routes { Route }
 import ../verdicts { Verdict }
 
@@ -161,5 +162,177 @@ fn compare_with_model(seed: Int) {
 
     // No form has the screen "nowhere".
     expect summary.outcome == if has_trap or is_complete { :failed } else { :inconclusive }
+  }
+}
+
+// A form from `random_arrows` seldom has a mistake with both sure and possible clicks. This one
+// leads onward through states that share a screen, with a dead end near the start that many actions
+// lead to. The actions come in any order, and a state may list one twice.
+fn tangled_arrows(edit rng: random.Rng) -> List<Arrow> {
+  onward: List<Text> = ["b/1", "b/2", "b/3", "b/4", "a/2", "a/3", "c/1", "c/2"]
+  var arrows = List<Arrow>()
+  for n, to in ["d", "b/1", "b/2", "b/3"] {
+    arrows.push(Arrow { from: "a/1", action: "action {n}", to })
+  }
+
+  rng.shuffle(edit arrows)
+  for at, from in onward {
+    choices = ["d", "d", "d", "done/1", "done/2"] + onward[min(at + 3, onward.size - 3)..]
+    targets = List.filled_by(3, _ => choices[rng.below(choices.size)])
+    for _ in 0..3 + rng.below(3) {
+      n = rng.below(targets.size)
+      arrows.push(Arrow { from, action: "action {n}", to: targets[n] })
+    }
+  }
+
+  arrows
+}
+
+// A click that strands a person, with the best route that ends in it, as `best_routes` gives them.
+data Stranding { cause: Cause, from: State, is_sure: Bool, route: (Int, List<Int>) }
+
+fn plain_strandings(arrows: [Arrow], explored: [State], start: State) -> List<Stranding> {
+  best = best_routes(arrows, start)
+  var strandings = List<Stranding>()
+  for at, arrow in arrows {
+    from = named(arrow.from)
+    if not explored.has(from) { continue }
+    before = plain_verdict(arrows, explored, from)
+    if before == :trap or plain_verdict(arrows, explored, named(arrow.to)) != :trap { continue }
+    strandings.push(Stranding {
+      cause: Cause { screen: from.screen, action: arrow.action },
+      from,
+      is_sure: before == :can_finish,
+      route: (best[from].0 + 1, best[from].1 + [at]),
+    })
+  }
+
+  strandings
+}
+
+fn plain_mistakes(
+  arrows: [Arrow],
+  explored: [State],
+  start: State,
+  accepted: [Cause],
+) -> List<Mistake> {
+  if plain_verdict(arrows, explored, start) == :trap {
+    route = Route { start, clicks: [] }
+    return [
+      Mistake {
+        screen: start.screen,
+        action: none,
+        is_sure: true,
+        is_accepted: false,
+        state_count: 0,
+        route,
+      },
+    ]
+  }
+
+  var ranked = List<((Int, List<Int>), Mistake)>()
+  for cause, clicks in plain_strandings(arrows, explored, start).group_by(click => click.cause) {
+    is_sure = clicks.any(click => click.is_sure)
+    counted = clicks.filter(click => click.is_sure == is_sure)
+    best = counted.map(click => click.route).min() else panic("a mistake counts a click")
+    steps = best.1.map(at => Click { action: arrows[at].action, state: named(arrows[at].to) })
+    mistake = Mistake {
+      screen: cause.screen,
+      action: cause.action,
+      is_sure,
+      is_accepted: accepted.has(cause),
+      state_count: Set.of(counted.map(click => click.from)).size,
+      route: Route { start, clicks: steps },
+    }
+
+    ranked.push((best, mistake))
+  }
+
+  ranked.sorted_by(pair => pair.0).map(pair => pair.1)
+}
+
+fn plain_report(
+  arrows: [Arrow],
+  explored: [State],
+  start: State,
+  listed: [Text],
+  accepted: [Cause],
+) -> MistakeReport {
+  seen = distances(arrows, start, state => explored.has(state)).keys()
+  mistakes = plain_mistakes(arrows, explored, start, accepted)
+  unknown_count = seen.count(state => plain_verdict(arrows, explored, state) == :unknown)
+  unreached_screens = listed.filter(name => seen.all(state => state.screen != name))
+  var accepted_not_found = List<Cause>()
+  for entry in accepted {
+    if mistakes.any(each => each.screen == entry.screen and each.action == entry.action) {
+      continue
+    }
+
+    accepted_not_found.push_unique(entry)
+  }
+
+  MistakeReport {
+    outcome: if mistakes.any(mistake => not mistake.is_accepted) {
+      :failed
+    } else if unknown_count > 0 {
+      :inconclusive
+    } else if unreached_screens.size > 0 or accepted_not_found.size > 0 {
+      :failed
+    } else {
+      :passed
+    },
+    state_count: seen.size,
+    mistakes,
+    accepted_not_found,
+    unknown_count,
+    unreached_screens,
+  }
+}
+
+// Follows every click that isn't accepted. Returns whether that leaves a person unable to finish.
+fn strands_without(arrows: [Arrow], start: State, accepted: [Cause]) -> Bool {
+  others = arrows.filter(arrow => not accepted.has(Cause {
+    screen: named(arrow.from).screen,
+    action: arrow.action,
+  }))
+
+  distances(others, start, _ => true)
+    .keys()
+    .any(state => not distances(arrows, state, _ => true).keys().any(each => each.is_ending))
+}
+
+test "reports by mistake agree with the model on many forms" { compare_mistakes(each(0..1000)) }
+
+// This one tries other forms each time in a long run.
+test "reports by mistake agree with the model on any form" (seed: Int) { compare_mistakes(seed) }
+
+fn compare_mistakes(seed: Int) {
+  var rng = random.new(seed)
+  arrows = if rng.below(2) == 0 { random_arrows(edit rng) } else { tangled_arrows(edit rng) }
+  budget = 1 + rng.below(9)
+  listed = screens.filter(_ => rng.below(8) == 0)
+  start = named("a/1")
+  with Form = ArrowForm { arrows } {
+    found = deadends.explore(start, u64(budget))
+    explored = Form.actions.calls.map(call => call.args.state)
+    summary = found.report_by_mistake(listed, [])
+    expect summary == plain_report(arrows, explored, start, listed, [])
+    expect summary.outcome == found.report(listed).outcome
+
+    // Most of the mistakes are accepted, and sometimes other entries too.
+    var accepted = plain_strandings(arrows, explored, start)
+      .map(click => click.cause)
+      .filter(_ => rng.below(6) > 0)
+    while rng.below(3) == 0 {
+      accepted.push(Cause {
+        screen: screens[rng.below(screens.size)],
+        action: "action {rng.below(3)}",
+      })
+    }
+
+    rng.shuffle(edit accepted)
+    lenient = found.report_by_mistake(listed, accepted)
+    expect lenient == plain_report(arrows, explored, start, listed, accepted)
+    expect lenient.outcome != :passed or not strands_without(arrows, start, accepted)
   }
 }
