@@ -1,4 +1,6 @@
 //! Forms with about a million states, to show that nothing recurses or takes quadratic time.
+use std::cell::Cell;
+
 use stet_deadends::{explore, stet::BoxError, Form, Outcome, State};
 
 fn on(screen: &str, saved: Vec<u8>) -> State {
@@ -101,8 +103,71 @@ fn a_trap_a_million_clicks_deep_needs_the_whole_budget() -> Result<(), BoxError>
         Outcome::Inconclusive
     );
 
-    let report = explore(&start, 1_000_001, &form)?.report(&[], &form)?;
+    let found = explore(&start, 1_000_001, &form)?;
+    let report = found.report(&[], &form)?;
     assert_eq!(report.outcome, Outcome::Failed);
     assert_eq!(report.traps[0].route.clicks.len(), 1_000_000);
+
+    let mistakes = found.report_by_mistake(&[], &[], &form)?.mistakes;
+    assert_eq!(mistakes.len(), 1);
+    assert_eq!(mistakes[0].route, report.traps[0].route);
+    Ok(())
+}
+
+/// Strands a person at the first click, in a chain of 100,000 screens. It counts its calls.
+#[derive(Default)]
+struct Chain {
+    calls: Cell<u32>,
+}
+
+impl Form for Chain {
+    fn actions(&self, state: State) -> Result<Vec<String>, BoxError> {
+        self.calls.set(self.calls.get() + 1);
+        Ok(match state.screen.as_str() {
+            "a" => vec!["send".into(), "add".into()],
+            "row100000" => vec![],
+            _ => vec!["add".into()],
+        })
+    }
+
+    fn next(&self, state: State, action: String) -> Result<State, BoxError> {
+        self.calls.set(self.calls.get() + 1);
+        if action == "send" {
+            return Ok(on("done", vec![]));
+        }
+        let row: u32 = state.screen.strip_prefix("row").map_or(Ok(0), str::parse)?;
+        Ok(on(&format!("row{}", row + 1), vec![]))
+    }
+}
+
+#[test]
+fn the_screens_beyond_a_mistake_get_no_routes() -> Result<(), BoxError> {
+    let form = Chain::default();
+    let found = explore(&on("a", vec![]), 1_000_000, &form)?;
+    form.calls.set(0);
+    assert_eq!(
+        found.report_by_mistake(&[], &[], &form)?.to_string(),
+        r#"failed: found 100,002 states
+
+Mistake on a, by add (1 state):
+  start on a
+  1. add -> row1  (no way to finish from here on)
+  saved before: ""
+  saved after: """#
+    );
+    assert_eq!(form.calls.get(), 2);
+    Ok(())
+}
+
+#[test]
+fn unknown_states_get_no_routes() -> Result<(), BoxError> {
+    let form = Chain::default();
+    let found = explore(&on("a", vec![]), 10_000, &form)?;
+    form.calls.set(0);
+    assert_eq!(
+        found.report_by_mistake(&[], &[], &form)?.to_string(),
+        "inconclusive: found 10,002 states\n\nUnknown: 10,000 states"
+    );
+    assert_eq!(form.calls.get(), 0);
     Ok(())
 }

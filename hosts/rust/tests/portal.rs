@@ -1,7 +1,7 @@
 use std::{cell::Cell, sync::Barrier, thread};
 
 use portal::{screens, start, Portal};
-use stet_deadends::{explore, replay, stet, stet::BoxError, Form, Outcome, State, Verdict};
+use stet_deadends::{explore, replay, stet, stet::BoxError, Cause, Form, Outcome, State, Verdict};
 
 #[test]
 fn the_faulty_portal_strands_people_on_four_screens() -> Result<(), BoxError> {
@@ -74,13 +74,66 @@ fn the_report_shows_both_mistakes() -> Result<(), BoxError> {
     Ok(())
 }
 
+fn on_home(action: &str) -> Cause {
+    Cause {
+        screen: "home".into(),
+        action: action.into(),
+    }
+}
+
+#[test]
+fn the_report_by_mistake_shows_the_answer_that_was_dropped() -> Result<(), BoxError> {
+    let form = Portal::Faulty;
+    let found = explore(&start(), 1_000, &form)?;
+    let report = found.report_by_mistake(&screens(), &[on_home("rent")], &form)?;
+    assert_eq!(
+        report.to_string(),
+        r#"failed: found 23 states
+
+Mistake on home, by own (1 state):
+  start on home
+  1. rent -> rent
+  2. enter 650 -> evidence
+  3. upload -> check
+  4. change home -> home
+  5. own -> mortgage  (no way to finish from here on)
+  saved before: "\u{1}\u{1}rent"
+  saved after: "\u{0}\u{1}own"
+
+Accepted mistake on home, by rent (1 state)
+
+Never reached: landlord"#
+    );
+
+    for mistake in &report.mistakes {
+        replay(&mistake.route, &form)?;
+    }
+    Ok(())
+}
+
+#[test]
+fn accepted_mistakes_pass_until_they_are_mended() -> Result<(), BoxError> {
+    let accepted = [on_home("rent"), on_home("own")];
+    let report = |form: Portal| -> Result<_, BoxError> {
+        Ok(explore(&start(), 1_000, &form)?.report_by_mistake(&[], &accepted, &form)?)
+    };
+    assert_eq!(report(Portal::Faulty)?.outcome, Outcome::Passed);
+
+    let mended = report(Portal::Mended)?;
+    assert_eq!(mended.outcome, Outcome::Failed);
+    assert_eq!(mended.accepted_not_found, accepted);
+    Ok(())
+}
+
 #[test]
 fn no_budget_passes_the_faulty_portal_or_fails_the_mended_one() -> Result<(), BoxError> {
     for budget in 0..50 {
         let outcome = |form: Portal| -> Result<Outcome, BoxError> {
-            Ok(explore(&start(), budget, &form)?
-                .report(&screens(), &form)?
-                .outcome)
+            let found = explore(&start(), budget, &form)?;
+            let outcome = found.report(&screens(), &form)?.outcome;
+            let by_mistake = found.report_by_mistake(&screens(), &[], &form)?;
+            assert_eq!(by_mistake.outcome, outcome);
+            Ok(outcome)
         };
         assert_ne!(outcome(Portal::Faulty)?, Outcome::Passed);
         assert_ne!(outcome(Portal::Mended)?, Outcome::Failed);
@@ -146,6 +199,7 @@ fn an_error_during_a_report_does_not_lose_the_search() -> Result<(), BoxError> {
 fn threads_that_share_a_search_each_replay_through_their_own_form() -> Result<(), BoxError> {
     let found = explore(&start(), 1_000, &Portal::Faulty)?;
     let expected = found.report(&screens(), &Portal::Faulty)?;
+    let by_mistake = found.report_by_mistake(&screens(), &[], &Portal::Faulty)?;
     let forms = [Portal::Faulty, Portal::Mended].repeat(2);
     let barrier = Barrier::new(forms.len());
     let check = |form: &Portal| {
@@ -154,6 +208,12 @@ fn threads_that_share_a_search_each_replay_through_their_own_form() -> Result<()
             let report = found.report(&screens(), form);
             match form {
                 Portal::Faulty => assert_eq!(report.unwrap(), expected),
+                Portal::Mended => assert!(matches!(report, Err(stet::Error::Failed(_)))),
+            }
+
+            let report = found.report_by_mistake(&screens(), &[], form);
+            match form {
+                Portal::Faulty => assert_eq!(report.unwrap(), by_mistake),
                 Portal::Mended => assert!(matches!(report, Err(stet::Error::Failed(_)))),
             }
         }
