@@ -7,9 +7,69 @@ part of deadends
 // replayed through the form first.
 export fn Exploration.report_by_mistake(self, screens: [Text], accepted: [Cause]) -> MistakeReport
     fails Diverged {
+  // There's always a report, if the form still answers as it did in the search.
+  claim terminates
+  claim never panics
+  claim every logic: Logic {
+    if @is_of(logic) and form_follows(logic) { succeeds }
+  }
+
+  claim if succeeds and @verdicts[0] == :trap {
+    result.mistakes.size == 1 and @is_at_start(result.mistakes[0])
+  }
+
+  claim if succeeds and @verdicts[0] != :trap { @are_the_mistakes(result.mistakes, accepted) }
+  claim if succeeds {
+    every mistake in result.mistakes { routes.replay(mistake.route) returned _ }
+  }
+
+  claim if succeeds {
+    every entry: Cause {
+      result.accepted_not_found.has(entry)
+        == (accepted.has(entry)
+          and every mistake in result.mistakes { not mistake.has_cause(entry) })
+    }
+  }
+
+  claim if succeeds {
+    every screen: Text {
+      result.unreached_screens.has(screen)
+        == (screens.has(screen) and every state in @chart.states.keys() { state.screen != screen })
+    }
+  }
+
+  claim if succeeds {
+    result.outcome
+      == if any mistake in result.mistakes { not mistake.is_accepted } {
+        :failed
+      } else if not @is_complete() {
+        :inconclusive
+      } else if result.unreached_screens.size > 0 or result.accepted_not_found.size > 0 {
+        :failed
+      } else {
+        :passed
+      }
+  }
+
+  claim if succeeds { result.state_count == @chart.states.size }
+  claim if succeeds {
+    result.unknown_count == @verdicts.count(verdict => verdict == :unknown)
+  }
+
+  claim if succeeds { (result.unknown_count == 0) == @is_complete() }
+
+  // No trap goes unmentioned.
+  claim if succeeds { (result.mistakes.size > 0) == @verdicts.has(:trap) }
+
+  proof @mistakes_go_with_traps()
   entries = Set.of(accepted)
+  prove every entry: Cause { entries.keys().has(entry) == accepted.has(entry) }
   tallies = @group_by_cause()
   mistakes = if @verdicts[0] == :trap { [@mistake_at_start()] } else { @mistakes(tallies, entries) }
+  prove every cause: Cause {
+    tallies.has(cause) == any mistake in mistakes { mistake.has_cause(cause) }
+  }
+
   accepted_not_found = entries.keys().filter(entry => not tallies.has(entry))
   unknown_count = @verdicts.count(verdict => verdict == :unknown)
   unreached_screens = @unreached(screens)
@@ -29,7 +89,102 @@ export fn Exploration.report_by_mistake(self, screens: [Text], accepted: [Cause]
   }
 }
 
+// A state's link is a stranding click with this screen and action.
+spec fn Exploration.strands(self, from: Int, at: Int, cause: Cause) -> Bool {
+  0 <= from < @chart.links.size
+    and 0 <= at < @chart.links[from].size
+    and @verdicts[from] != :trap
+    and @verdicts[@chart.links[from][at]] == :trap
+    and @chart.states.key_at(from).screen == cause.screen
+    and @chart.answers[from][at].action == cause.action
+}
+
+spec fn Exploration.strands_from(self, from: Int, cause: Cause) -> Bool {
+  0 <= from < @chart.links.size
+    and any at in 0..@chart.links[from].size { @strands(from, at, cause) }
+}
+
+// Some stranding click has this screen and action.
+spec fn Exploration.is_mistake(self, cause: Cause) -> Bool {
+  any from in 0..@chart.links.size { @strands_from(from, cause) }
+}
+
+// And one of those is made from a state that can finish.
+spec fn Exploration.is_sure(self, cause: Cause) -> Bool {
+  any from in 0..@chart.links.size {
+    @verdicts[from] == :can_finish and @strands_from(from, cause)
+  }
+}
+
+// The state has a click that the mistake counts.
+spec fn Exploration.counts(self, from: Int, cause: Cause) -> Bool {
+  @strands_from(from, cause) and (@verdicts[from] == :can_finish or not @is_sure(cause))
+}
+
+// How many of the states before `end` have one.
+spec fn Exploration.count_by(self, cause: Cause, end: Int) -> Int {
+  range_list(0, end).count(from => @counts(from, cause))
+}
+
+// The route leads from the start, by clicks that the search saw, to a state that the mistake
+// counts. No such state is nearer. Then it makes the stranding click.
+spec fn Exploration.reproduces(self, route: Route, cause: Cause) -> Bool {
+  before = route.clicks.size - 1
+  before >= 0
+    and route.start == @start()
+    and (every at, click in route.clicks { @chart.has_click(route.state_after(at), click) })
+    and route.clicks[before].action == cause.action
+    and @is_called(route.end(), :trap)
+    and (@chart.states.position(route.state_after(before)) is some(id) and @counts(id, cause))
+    and every from in 0..@chart.links.size {
+      if @counts(from, cause) { before <= @chart.depths[from] }
+    }
+}
+
+spec fn Exploration.describes(self, mistake: Mistake, cause: Cause, accepted: [Cause]) -> Bool {
+  mistake.is_sure == @is_sure(cause)
+    and mistake.is_accepted == accepted.has(cause)
+    and mistake.state_count == @count_by(cause, @chart.links.size)
+    and @reproduces(mistake.route, cause)
+}
+
+// There's exactly one for each screen and action that strands a person, with shorter routes first.
+spec fn Exploration.are_the_mistakes(self, mistakes: [Mistake], accepted: [Cause]) -> Bool {
+  (every mistake in mistakes {
+    mistake.action is some(action)
+      and @describes(mistake, Cause { screen: mistake.screen, action }, accepted)
+  })
+    and (every cause: Cause {
+      @is_mistake(cause) == any mistake in mistakes { mistake.has_cause(cause) }
+    })
+    and every later in 0..mistakes.size {
+      every earlier in 0..later {
+        (mistakes[earlier].screen != mistakes[later].screen
+            or mistakes[earlier].action != mistakes[later].action)
+          and mistakes[earlier].route.clicks.size <= mistakes[later].route.clicks.size
+      }
+    }
+}
+
+spec fn Exploration.is_at_start(self, mistake: Mistake) -> Bool {
+  mistake.screen == @start().screen
+    and mistake.action is none
+    and mistake.is_sure
+    and not mistake.is_accepted
+    and mistake.state_count == 0
+    and mistake.route.start == @start()
+    and mistake.route.clicks.size == 0
+}
+
 fn Exploration.mistake_at_start(self) -> Mistake {
+  claim if succeeds {
+    @is_at_start(result) and routes.replay(result.route) returned _
+  }
+
+  claim every logic: Logic {
+    if @is_of(logic) and form_follows(logic) { succeeds }
+  }
+
   route = @replayed_route(0)
   Mistake {
     screen: route.start.screen,
@@ -42,8 +197,25 @@ fn Exploration.mistake_at_start(self) -> Mistake {
 }
 
 fn Exploration.mistakes(self, tallies: Map<Cause, Tally>, accepted: Set<Cause>) -> List<Mistake> {
+  proved require @are_tallies(tallies)
+  claim every logic: Logic {
+    if @is_of(logic) and form_follows(logic) { succeeds }
+  }
+
+  claim if succeeds { @are_the_mistakes(result, accepted.keys()) }
+  claim if succeeds {
+    every mistake in result { routes.replay(mistake.route) returned _ }
+  }
+
   var mistakes = List<Mistake>()
   for cause, tally in tallies {
+    invariant mistakes.size + _rest.size() == tallies.size
+    invariant every at, mistake in mistakes {
+      mistake.has_cause(tallies.keys()[at])
+        and @describes(mistake, tallies.keys()[at], accepted.keys())
+        and mistake.route.clicks.size == @chart.depths[tallies.values()[at].first.from] + 1
+    }
+
     mistakes.push(Mistake {
       screen: cause.screen,
       action: cause.action,
@@ -59,6 +231,20 @@ fn Exploration.mistakes(self, tallies: Map<Cause, Tally>, accepted: Set<Cause>) 
 
 // The shortest route to the trap itself may end with some other click, so it won't do here.
 fn Exploration.replayed_route_through(self, link: Link) -> Route {
+  require link.from < @chart.links.size and link.at < @chart.links[link.from].size
+  claim every logic: Logic {
+    if @is_of(logic) and form_follows(logic) { succeeds }
+  }
+
+  claim if succeeds { routes.replay(result) returned _ }
+  claim if succeeds {
+    result.start == @start()
+      and result.clicks.size == @chart.depths[link.from] + 1
+      and result.state_after(result.clicks.size - 1) == @chart.states.key_at(link.from)
+      and result.clicks.last() == @chart.answers[link.from][link.at]
+      and every at, click in result.clicks { @chart.has_click(result.state_after(at), click) }
+  }
+
   var route = Route { start: @chart.states.key_at(0), clicks: @chart.clicks_to(link.from) }
   trap = @chart.states.key_at(@chart.links[link.from][link.at])
   route.clicks.push(Click { action: @chart.action_of(link), state: trap })
@@ -69,14 +255,89 @@ fn Exploration.replayed_route_through(self, link: Link) -> Route {
 // The counted clicks of one mistake.
 type Tally { first: Link, last_from: Size, state_count: Size }
 
+// Each tally is of a stranding click that's counted, and counts the right number of states.
+spec fn Exploration.are_tallies(self, tallies: Map<Cause, Tally>) -> Bool {
+  (every cause, tally in tallies {
+    @strands(tally.first.from, tally.first.at, cause)
+      and @counts(tally.first.from, cause)
+      and tally.state_count == @count_by(cause, @chart.links.size)
+      and every from in 0..tally.first.from { not @counts(from, cause) }
+  })
+    and (every cause: Cause { tallies.has(cause) == @is_mistake(cause) })
+    and are_first_come(tallies.values())
+}
+
+spec fn are_first_come(tallies: [Tally]) -> Bool {
+  every later in 0..tallies.size {
+    every earlier in 0..later { tallies[earlier].first.from <= tallies[later].first.from }
+  }
+}
+
 fn Exploration.group_by_cause(self) -> Map<Cause, Tally> {
+  claim @are_tallies(result)
+
   sure = @sure_causes()
 
   // Ids and actions are in the order of their routes, so the tallies are made in that order too.
   var tallies = Map<Cause, Tally>()
   for from, targets in @chart.links {
+    invariant every cause, tally in tallies {
+      tally.first.from <= tally.last_from < from
+        and @strands(tally.first.from, tally.first.at, cause)
+        and @counts(tally.first.from, cause)
+        and @counts(tally.last_from, cause)
+    }
+
+    invariant every cause: Cause {
+      @count_by(cause, from)
+        == if tallies.get(cause) is some(tally) { tally.state_count } else { 0 }
+    }
+
+    invariant every cause: Cause {
+      every done in 0..from {
+        if @counts(done, cause) {
+          tallies.get(cause) is some(tally) and tally.first.from <= done
+        }
+      }
+    }
+
+    invariant are_first_come(tallies.values())
+
     if @verdicts[from] == :trap { continue }
     for at, to in targets {
+      invariant every cause, tally in tallies {
+        tally.first.from <= tally.last_from <= from
+          and @strands(tally.first.from, tally.first.at, cause)
+          and @counts(tally.first.from, cause)
+          and @counts(tally.last_from, cause)
+      }
+
+      invariant every cause: Cause {
+        if tallies.get(cause) is some(tally) {
+          tally.state_count == @count_by(cause, from) + if tally.last_from == from { 1 } else { 0 }
+        } else {
+          @count_by(cause, from) == 0
+        }
+      }
+
+      invariant every cause: Cause {
+        every done in 0..from {
+          if @counts(done, cause) {
+            tallies.get(cause) is some(tally) and tally.first.from <= done
+          }
+        }
+      }
+
+      invariant every cause: Cause {
+        every done in 0..at {
+          if @strands(from, done, cause) and @counts(from, cause) {
+            tallies.get(cause) is some(tally) and tally.last_from == from
+          }
+        }
+      }
+
+      invariant are_first_come(tallies.values())
+
       if @verdicts[to] != :trap { continue }
       link = Link { from, at }
       cause = @cause_of(link)
@@ -97,10 +358,24 @@ fn Exploration.group_by_cause(self) -> Map<Cause, Tally> {
 
 // Returns the causes of the clicks that strand a person who could still finish.
 fn Exploration.sure_causes(self) -> Set<Cause> {
+  claim every cause: Cause { result.has(cause) == @is_sure(cause) }
+
   var causes = Set<Cause>()
   for from, targets in @chart.links {
+    invariant every cause: Cause {
+      causes.has(cause) == any done in 0..from {
+        @verdicts[done] == :can_finish and @strands_from(done, cause)
+      }
+    }
+
     if @verdicts[from] != :can_finish { continue }
+    spec earlier = causes
     for at, to in targets {
+      invariant every cause: Cause {
+        causes.has(cause)
+          == (earlier.has(cause) or any done in 0..at { @strands(from, done, cause) })
+      }
+
       if @verdicts[to] == :trap { causes.put(@cause_of(Link { from, at })) }
     }
   }
@@ -109,5 +384,7 @@ fn Exploration.sure_causes(self) -> Set<Cause> {
 }
 
 fn Exploration.cause_of(self, link: Link) -> Cause {
+  require link.from < @chart.links.size and link.at < @chart.links[link.from].size
+
   Cause { screen: @chart.states.key_at(link.from).screen, action: @chart.action_of(link) }
 }

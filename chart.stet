@@ -123,10 +123,18 @@ pub fn Chart.record(edit self, clicks: [Click]) {
   }
 
   @links.push(targets)
+  @menu_ids.push(add_menu(edit @menus, clicks))
+}
+
+// Returns the position of the clicks' list of actions, which is added if it's new.
+fn add_menu(edit menus: Set<List<Text>>, clicks: [Click]) -> Size {
+  claim result < menus.size and are_actions_of(menus.key_at(result), clicks)
+  claim (old menus).keys().is_prefix_of(menus.keys())
 
   menu = clicks.map(click => click.action)
-  @menu_ids.push(@menus.position(menu) else @menus.size)
-  if @menu_ids[from] == @menus.size { @menus.put(menu) }
+  if menus.position(menu) is some(id) { return id }
+  menus.put(menu)
+  menus.size - 1
 }
 
 // Returns the action that a link stands for.

@@ -1,6 +1,6 @@
 // Finds the states of an online form from which a person can never finish.
 
-part by_mistake, proofs/deadends
+part by_mistake, proofs/by_mistake, proofs/deadends
 
 import ./chart { Chart, Link, stand_for }
 import ./form { Click, Form, State }

@@ -24,6 +24,10 @@ pub data Mistake {
   route: Route,
 }
 
+pub spec fn Mistake.has_cause(self, cause: Cause) -> Bool {
+  @screen == cause.screen and @action == cause.action
+}
+
 // The problems that a search found, by mistake.
 pub data MistakeReport {
   outcome: Outcome,

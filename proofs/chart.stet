@@ -81,6 +81,14 @@ pub proof fn Chart.start_reaches(self, from: Size, to: Size) {
   }
 }
 
+// Each state but the start has a link from an earlier one.
+pub proof fn Chart.has_earlier_link(self, id: Size) {
+  require 0 < id < @states.size
+  claim any from in 0..id { is_link(@links, from, id) }
+
+  if @arrivals[id] is some(arrival) { prove is_link(@links, arrival.from, id) }
+}
+
 // The links lead from a state to the target, or else to a state that's open.
 pub spec fn Chart.heads_for(self, from: Size, target: State) -> Bool {
   any id in 0..@states.size {
