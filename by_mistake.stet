@@ -61,6 +61,25 @@ export fn Exploration.report_by_mistake(self, screens: [Text], accepted: [Cause]
   // No trap goes unmentioned.
   claim if succeeds { (result.mistakes.size > 0) == @verdicts.has(:trap) }
 
+  // Every explored way into a trap enters it by the screen and action of a reported mistake.
+  claim every state: State {
+    every click: Click {
+      if succeeds and @saw_stranding(state, click) { result.has_mistake(state, click) }
+    }
+  } by {
+    @stranding_is_mistake(state, click)
+  }
+
+  claim every logic: Logic {
+    if succeeds and @is_of(logic) {
+      every mistake in result.mistakes { mistake.is_real(logic, @start()) }
+    }
+  } by {
+    prove every mistake in result.mistakes { mistake.is_real(logic, @start()) } by {
+      @mistake_is_real(logic, mistake, accepted)
+    }
+  }
+
   proof @mistakes_go_with_traps()
   entries = Set.of(accepted)
   prove every entry: Cause { entries.keys().has(entry) == accepted.has(entry) }
@@ -87,6 +106,11 @@ export fn Exploration.report_by_mistake(self, screens: [Text], accepted: [Cause]
     unknown_count,
     unreached_screens,
   }
+}
+
+// The search saw this click lead from a state that isn't a trap into one that is.
+pub spec fn Exploration.saw_stranding(self, state: State, click: Click) -> Bool {
+  @chart.has_click(state, click) and not @is_called(state, :trap) and @is_called(click.state, :trap)
 }
 
 // A state's link is a stranding click with this screen and action.

@@ -1,5 +1,7 @@
 // What a search has to tell the form's authors, by the mistakes that they have to mend.
 
+import ./form { Click, State }
+import ./logic { Logic }
 import ./names { shown }
 import ./report { Outcome, states }
 import ./routes { Route }
@@ -28,6 +30,23 @@ pub spec fn Mistake.has_cause(self, cause: Cause) -> Bool {
   @screen == cause.screen and @action == cause.action
 }
 
+// A person can take the route, and then can't finish. Its last click is the mistake's, and if the
+// mistake is sure, they could still finish just before it.
+pub spec fn Mistake.is_real(self, logic: Logic, start: State) -> Bool {
+  before = @route.state_after(@route.clicks.size - 1)
+  @route.start == start
+    and @route.is_real(logic)
+    and not logic.can_finish(@route.end())
+    and before.screen == @screen
+    and if @route.clicks.last() is some(last) {
+      @action == last.action
+        and logic.takes_at_least(start, before, @route.clicks.size - 1)
+        and (not @is_sure or logic.can_finish(before))
+    } else {
+      @action is none
+    }
+}
+
 // The problems that a search found, by mistake.
 pub data MistakeReport {
   outcome: Outcome,
@@ -43,6 +62,13 @@ pub data MistakeReport {
   // The listed screens that no state was on. If any state is unknown, a larger budget may reach
   // them.
   unreached_screens: List<Text>,
+}
+
+// One of the mistakes has the screen and action of this click.
+pub spec fn MistakeReport.has_mistake(self, state: State, click: Click) -> Bool {
+  any mistake in @mistakes {
+    mistake.screen == state.screen and mistake.action == click.action
+  }
 }
 
 MistakeReport is Shown {

@@ -1,4 +1,3 @@
-import ./form { Click, State }
 import ./helpers { named }
 
 test saved_line {

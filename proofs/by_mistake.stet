@@ -1,4 +1,4 @@
-// How traps and stranding clicks go together.
+// How traps and stranding clicks go together, in a chart and in the whole form.
 
 part of deadends
 
@@ -58,4 +58,47 @@ proof fn Exploration.mistakes_go_with_traps(self) {
       @trap_has_mistake(id)
     }
   }
+}
+
+proof fn Exploration.stranding_is_mistake(self, state: State, click: Click) {
+  spec cause = Cause { screen: state.screen, action: click.action }
+  claim if @saw_stranding(state, click) { @is_mistake(cause) }
+
+  if @saw_stranding(state, click) and @chart.states.position(state) is some(from) {
+    prove every at, each in @chart.answers[from] {
+      if each == click { @strands(from, at, cause) }
+    }
+
+    prove @strands_from(from, cause)
+  }
+}
+
+// What a mistake says about the chart is true of the whole form.
+proof fn Exploration.mistake_is_real(self, logic: Logic, mistake: Mistake, accepted: [Cause]) {
+  require @is_of(logic)
+  require if mistake.action is some(action) {
+    @describes(mistake, Cause { screen: mistake.screen, action }, accepted)
+  } else {
+    @verdicts[0] == :trap and @is_at_start(mistake)
+  }
+
+  claim mistake.is_real(logic, @start())
+
+  before = mistake.route.state_after(mistake.route.clicks.size - 1)
+  @verdict_is_right(logic, before)
+  @verdict_is_right(logic, mistake.route.end())
+  if @chart.states.position(before) is some(id) { @chart.depth_is_least(logic, id) }
+}
+
+// If nothing was left open, the search saw every click that really strands a person.
+pub proof fn Exploration.sees_every_stranding(self, logic: Logic, state: State, click: Click) {
+  require @is_of(logic), @is_complete(), @has_found(state), logic.allows(state, click)
+  claim @has_found(click.state)
+  claim if logic.can_finish(state) and not logic.can_finish(click.state) {
+    @saw_stranding(state, click)
+  }
+
+  @verdict_is_right(logic, state)
+  @verdict_is_right(logic, click.state)
+  prove @chart.has_click(state, click)
 }
