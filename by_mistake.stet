@@ -85,6 +85,8 @@ export fn Exploration.report_by_mistake(self, screens: [Text], accepted: [Cause]
   prove every entry: Cause { entries.keys().has(entry) == accepted.has(entry) }
   tallies = @group_by_cause()
   mistakes = if @verdicts[0] == :trap { [@mistake_at_start()] } else { @mistakes(tallies, entries) }
+
+  // If the start is a trap there are no tallies, so every entry is left over, as it should be.
   prove every cause: Cause {
     tallies.has(cause) == any mistake in mistakes { mistake.has_cause(cause) }
   }
@@ -336,6 +338,7 @@ fn Exploration.group_by_cause(self) -> Map<Cause, Tally> {
           and @counts(tally.last_from, cause)
       }
 
+      // This state is in a tally's count just when it's that tally's last.
       invariant every cause: Cause {
         if tallies.get(cause) is some(tally) {
           tally.state_count == @count_by(cause, from) + if tally.last_from == from { 1 } else { 0 }
@@ -386,6 +389,7 @@ fn Exploration.sure_causes(self) -> Set<Cause> {
 
   var causes = Set<Cause>()
   for from, targets in @chart.links {
+    // It has the causes of just the states that are done.
     invariant every cause: Cause {
       causes.has(cause) == any done in 0..from {
         @verdicts[done] == :can_finish and @strands_from(done, cause)

@@ -63,14 +63,6 @@ proof fn Exploration.mistakes_go_with_traps(self) {
 proof fn Exploration.stranding_is_mistake(self, state: State, click: Click) {
   spec cause = Cause { screen: state.screen, action: click.action }
   claim if @saw_stranding(state, click) { @is_mistake(cause) }
-
-  if @saw_stranding(state, click) and @chart.states.position(state) is some(from) {
-    prove every at, each in @chart.answers[from] {
-      if each == click { @strands(from, at, cause) }
-    }
-
-    prove @strands_from(from, cause)
-  }
 }
 
 // What a mistake says about the chart is true of the whole form.
@@ -99,6 +91,5 @@ pub proof fn Exploration.sees_every_stranding(self, logic: Logic, state: State, 
   }
 
   @verdict_is_right(logic, state)
-  @verdict_is_right(logic, click.state)
   prove @chart.has_click(state, click)
 }
