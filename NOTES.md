@@ -1,7 +1,10 @@
 # Notes
 
 ## Open questions
-None.
+- **Should mistakes share the start of their routes?** Each has a whole route of its own, which is
+  replayed in full. So where the routes are about as long as the form is large, the report by
+  mistake can take longer than the search: three mistakes at the end of a chain of a million states
+  took 2.4 s, after a search of 1 s. Sharing would need another shape for a route.
 
 ## Rules that must always hold
 1. **No false alarm.** A state is called a trap only when everything reachable from it has been
@@ -32,20 +35,13 @@ None.
   routes.
 - Unreached screens are in the caller's order, once each.
 - A screen that the form shows and the caller didn't list is explored and judged like any other.
-- A stranding click leads from a state that isn't a trap into a trap. It's sure if the state before
-  it can finish, and possible if that state is unknown.
-- All stranding clicks with the same screen and action are one mistake. If any is sure, the mistake
-  is sure and counts only its sure clicks. A state counts once, even if it lists the action twice.
-- If the start is a trap, that's the only mistake, and it can't be accepted. It's sure, and has the
-  start's screen, no action, a count of 0 and a route of no clicks.
-- An accepted entry matches a mistake, sure or possible, by its exact screen and action, and changes
-  no verdict. Entries that match nothing are in the caller's order, once each.
+- A mistake counts a state once, even if the state lists the action twice.
+- A mistake at the start is sure, and has the start's screen, a count of 0 and a route of no clicks.
+- Accepted entries that match nothing are in the caller's order, once each.
 - An accepted mistake's route isn't printed, but it's in the data, and is replayed like any other.
-- The report by mistake fails if a mistake isn't accepted. Otherwise it's inconclusive if a state is
-  unknown. Otherwise it fails if a listed screen is unreached or an entry matches nothing.
-- Its text has the mistakes that aren't accepted, the accepted ones, the entries that match nothing,
-  the number of unknown states and the unreached screens, in that order.
+- The report by mistake prints the mistakes that aren't accepted, the accepted ones, the entries that
+  match nothing, the number of unknown states and the unreached screens, in that order.
 - The saved bytes before and after a mistake's last click are each printed as a name would be if
   they're valid UTF-8, and otherwise in hex.
 - On a form with a few mistakes, the report by mistake takes about as long as the search at most,
-  however many screens lie beyond them.
+  however many screens lie beyond them. The open question above has the exception.

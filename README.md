@@ -1,7 +1,7 @@
 # deadends
-Finds the screens of an online form from which a person can never finish, and the shortest way
-there. It's a library for a Rust test program, which keeps the form's logic. The library explores
-the form breadth first, recognizes repeated states, and works backward from the proper endings.
+Finds the clicks in an online form after which a person can never finish, and the shortest way to
+each. It's a library for a Rust test program, which keeps the form's logic. The library explores the
+form breadth first, recognizes repeated states, and works backward from the proper endings.
 
 Each state that it finds gets a verdict:
 
@@ -11,33 +11,42 @@ Each state that it finds gets a verdict:
 | `Trap` | Everything reachable from it was explored, and none of that is an ending. |
 | `Unknown` | No way to finish was found, but the budget ran out before every way was tried. |
 
+A *stranding click* leads from a state that isn't a trap into one that is. All those with the same
+action on the same screen are one *mistake*, wherever they lead.
+
 ## Try it
-Build the crate, and run the demo, which checks a housing form that has two mistakes in it:
+Build the crate, and run the demo, which checks a faulty housing form:
 
 ```sh
 stet release deadends.stet --lib rust -o dist/rust
 cargo run --manifest-path hosts/rust/Cargo.toml
 ```
 
-Its report begins:
+Its report by mistake begins:
 
 ```text
 failed: found 23 states
 
-Trap on mortgage (1 state):
+Mistake on home, by own (1 state):
   start on home
   1. rent -> rent
   2. enter 650 -> evidence
   3. upload -> check
   4. change home -> home
   5. own -> mortgage  (no way to finish from here on)
+  saved before: "\u{1}\u{1}rent"
+  saved after: "\u{0}\u{1}own"
 ```
+
+The last two lines are the saved bytes on either side of the stranding click, in hex if they aren't
+UTF-8. Here the first byte says that the document was dropped, and the second that the form still
+won't ask for it again.
 
 ## Check your own form
 Add `stet_deadends = { path = "dist/rust" }` to your dependencies, and implement `Form`:
 
 ```rust
-use stet_deadends::{explore, stet::BoxError, Form, Outcome, State};
+use stet_deadends::{explore, stet::BoxError, Cause, Form, Outcome, State};
 
 struct Permit;
 
@@ -65,9 +74,14 @@ impl Form for Permit {
 
 fn main() -> Result<(), BoxError> {
     let screens = ["details", "payment", "done"].map(String::from);
-    let report = explore(&on("details", b""), 10_000, &Permit)?.report(&screens, &Permit)?;
+    let found = explore(&on("details", b""), 10_000, &Permit)?;
+    let report = found.report_by_mistake(&screens, &[], &Permit)?;
     println!("{report}");
     assert_eq!(report.outcome, Outcome::Failed); // Your own test would expect Passed.
+
+    // Until a mistake can be mended, accept it, so that it doesn't hide the next one.
+    let accepted = [Cause { screen: "payment".into(), action: "back".into() }];
+    assert_eq!(found.report_by_mistake(&screens, &accepted, &Permit)?.outcome, Outcome::Passed);
     Ok(())
 }
 ```
@@ -75,25 +89,43 @@ fn main() -> Result<(), BoxError> {
 | Call | What it does |
 |-|-|
 | `explore(&start, budget, &form)` | Tries the actions of at most `budget` states, and returns an `Exploration`. |
+| `.report_by_mistake(&screens, &accepted, &form)` | Gives the mistakes, each with the number of states that it's made from and the shortest route that ends with it. It also has the accepted entries that match nothing, the number of unknown states, and the listed screens that weren't reached. |
 | `.report(&screens, &form)` | Gives the traps and the unknown states by screen, with a shortest route to each screen's nearest, and the listed screens that weren't reached. Its outcome is `Passed`, `Failed` or, if the budget ran out with no trap found, `Inconclusive`. |
 | `.verdict_of(&state)`, `.states_with(verdict)` | Look up single states. |
 | `.route_to(&state, &form)` | Gives a shortest route to any state that was found. |
 | `replay(&route, &form)` | Makes a route's clicks again, and fails with `Diverged` if one goes differently or comes after an ending. |
 
+The outcome of a report by mistake is the first of these that applies:
+1. `Failed`, if a mistake isn't accepted.
+2. `Inconclusive`, if a state is unknown.
+3. `Failed`, if a listed screen wasn't reached or an accepted entry matches nothing.
+4. `Passed`.
+
+Things to know:
+- **An accepted entry also accepts any later fault behind the same screen and action.** It matches
+  by those two names alone, whichever states the click is made from and wherever it leads. Accepting
+  changes no verdict, so people are still stranded there.
+- **If the start is a trap,** that's the only mistake. Its `action` is `None`, and it can't be
+  accepted.
 - **A state has to hold all that decides what happens next,** and nothing that changes by itself,
   such as the time. A form that breaks this can pass when it shouldn't, or get a false trap. It's
-  only noticed if a reported route doesn't replay, and a form that passes has no routes.
+  only noticed if a reported route doesn't replay, and a form that passes has no routes but those
+  of its accepted mistakes.
 - **Only your sample actions are tried.** If the way out of a state needs an answer that you didn't
   list, the state is reported as a trap.
 - **If the budget ran out, the marked click may be too late.** There's no way to finish after it.
   But if the state before it is unknown, a larger budget may show that the person was stranded
-  sooner.
+  sooner. A mistake is *sure* if one of its clicks is made from a state that can finish, and it then
+  counts only such clicks. Otherwise it's reported as a *possible* mistake.
 - **Every state that's found stays in memory.** A million small ones take about 2 seconds and 300 MB
   in an optimized build. The budget counts the states that are tried, and each of those can find as
-  many more as it has actions.
-- **Keep numbers and answers out of a screen's name,** and put them in `saved`. Each screen with a
-  problem gets a whole route of its own, so a chain of 4,000 screens such as `row/1`, `row/2` and so
-  on makes a report of 2.5 GB, and twice as many take four times that.
+  many more as it has actions. Each different list of actions is kept too, so a million states
+  that all have their own take about 500 MB.
+- **Keep numbers and answers out of a screen's name,** and put them in `saved`. In the report by
+  screen, each screen with a problem gets a whole route of its own, so a chain of 4,000 screens such
+  as `row/1`, `row/2` and so on makes a report of 2.5 GB, and twice as many take four times that.
+  The report by mistake has one route for each mistake, however many screens lie beyond it. A route
+  of a million clicks takes about a second and 300 MB.
 - The printed report puts a screen or an action in quotes, with Rust's escapes, if it could be
   misread: when it's empty, has a character that isn't printable, such as a line break, or has stray
   spaces or the report's own punctuation.
@@ -112,26 +144,38 @@ fn main() -> Result<(), BoxError> {
   The finding has their number, and a route to one of them. Its turning point is the first place on
   that route with their verdict. Findings with shorter routes come first.
 - A listed screen is reported as unreached exactly when no state that was found is on it.
-- A form fails exactly when a trap was found, or nothing is unknown and a listed screen is
-  unreached. It's inconclusive exactly when something is unknown and no trap was found. Otherwise it
-  passes.
-- Making a report ends, and never panics.
+- In the report by screen, a form fails exactly when a trap was found, or nothing is unknown and a
+  listed screen is unreached. It's inconclusive exactly when something is unknown and no trap was
+  found. Otherwise it passes.
+- Every explored click from a state that isn't a trap into one that is has the screen and action of
+  exactly one mistake. There are no other mistakes, except the one at a start that's a trap.
+- A mistake is sure exactly when one of its clicks is from a state that can finish, and accepted
+  exactly when you listed its screen and action. It has the number of states that its counted clicks
+  are made from, and a route that ends with one of those clicks from the nearest such state.
+  Mistakes with shorter routes come first.
+- The report by mistake has just the entries that match no mistake, the number of unknown states,
+  and the outcome that's given above. With nothing accepted, both reports have the same outcome.
+- Making either report ends, and never panics.
 
 **For a form that behaves,** which means that it always gives the same answer to the same question.
 These are about the whole form, including the part that the budget didn't reach:
-- Every route replays, so `report` and `route_to` never fail with `Diverged`. Given a route of your
-  own, `replay` accepts it exactly when a person could take it.
+- Every route replays, so the reports and `route_to` never fail with `Diverged`. Given a route of
+  your own, `replay` accepts it exactly when a person could take it.
 - No way to a state is shorter than its route, and no way to any state that a finding counts is
   shorter than the finding's.
 - A person can get to every state that was found. They really can finish from one that's said to
   be able to, and really can't from a trap, or from a trap's turning point.
-- If the form passes, nobody can be stranded and every listed screen can be reached. If it fails,
-  somebody can be stranded or a listed screen can't be reached.
+- Nobody can finish after a mistake's route. If the mistake is sure, they could just before its last
+  click. If nothing is unknown, every mistake is sure, and every click that really strands a person
+  belongs to one.
+- If the report by mistake passes, a person who makes no accepted click can always finish.
+- If the report by screen passes, nobody can be stranded and every listed screen can be reached. If
+  it fails, somebody can be stranded or a listed screen can't be reached.
 - If nothing is unknown, every screen on which a person can be stranded has a finding, the unreached
   screens are just the listed ones that nobody can reach, and a person could still finish right up
   to the click that a trap's finding marks.
 
-proved.stet has the claims about a search and its report together, and logic.stet defines their
+proved.stet has the claims about a search and its reports together, and logic.stet defines their
 terms.
 
 **Where the proofs stop:** "a person" only takes your sample actions, and stops at an ending.
@@ -143,12 +187,14 @@ panic if it finds some four billion states.
 returned. If it doesn't replay exactly, the call fails.
 
 **Only tested:**
-- Which of several equally short routes is reported, the order of findings whose routes are equally
-  short, and the order of `states_with` and of unreached screens. These are compared with a plain
-  model on a thousand random forms.
-- That `states_with` lists a state once, and that an unreached screen is reported once if you list
-  it twice.
-- What a `Diverged` says about the click that went differently, and the report's text. A thousand
-  random reports with awkward names are printed and read back, down to the marked click.
+- Which of several equally short routes is reported, the order of findings and of mistakes whose
+  routes are equally short, and the order of `states_with`, of unreached screens and of entries that
+  match nothing. These are compared with a plain model on a thousand random forms.
+- That `states_with` lists a state once, and that an unreached screen or an entry that matches
+  nothing is reported once if you list it twice.
+- What a `Diverged` says about the click that went differently, and the reports' text. A thousand
+  random reports by screen with awkward names are printed and read back, down to the marked click.
+  The report by mistake prints its routes with the same code, and the rest is tested by examples.
 - Calls from Rust, which test/hosts.sh runs: errors from the form, threads that share an
-  `Exploration`, and forms of a million states.
+  `Exploration`, forms of a million states, and that the report by mistake asks the form nothing
+  about the 100,000 screens beyond a mistake. Times and memory were measured by hand.
