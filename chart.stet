@@ -112,6 +112,9 @@ pub fn Chart.record(edit self, clicks: [Click]) {
   for at, click in clicks {
     invariant @arrivals.size == @states.size and @depths.size == @states.size
 
+    // The prover can do without this, but needs a much longer search.
+    invariant targets.size == at and are_arrivals(@arrivals, @depths, @links + [targets])
+
     if @states.position(click.state) is some(id) {
       targets.push(id)
     } else {
@@ -123,18 +126,26 @@ pub fn Chart.record(edit self, clicks: [Click]) {
   }
 
   @links.push(targets)
-  @menu_ids.push(add_menu(edit @menus, clicks))
+  @menu_ids.push(add_menu(edit @menus, clicks, @menu_ids.last()))
 }
 
 // Returns the position of the clicks' list of actions, which is added if it's new.
-fn add_menu(edit menus: Set<List<Text>>, clicks: [Click]) -> Size {
+fn add_menu(edit menus: Set<List<Text>>, clicks: [Click], previous: Size?) -> Size {
+  require if previous is some(id) { id < menus.size }
   claim result < menus.size and are_actions_of(menus.key_at(result), clicks)
   claim (old menus).keys().is_prefix_of(menus.keys())
+
+  // Neighbors in line usually offer the same actions, and checking that needs no copy.
+  if previous is some(id) and is_menu_of(menus.key_at(id), clicks) { return id }
 
   menu = clicks.map(click => click.action)
   if menus.position(menu) is some(id) { return id }
   menus.put(menu)
   menus.size - 1
+}
+
+fn is_menu_of(menu: [Text], clicks: [Click]) -> Bool {
+  clicks.size == menu.size and every at, click in clicks { click.action == menu[at] }
 }
 
 // Returns the action that a link stands for.
