@@ -1,10 +1,11 @@
 # Notes
 
 ## Open questions
-- **Should mistakes share the start of their routes?** Each has a whole route of its own, which is
-  replayed in full. So where the routes are about as long as the form is large, the report by
-  mistake can take longer than the search: three mistakes at the end of a chain of a million states
-  took 2.4 s, after a search of 1 s. Sharing would need another shape for a route.
+- **Should a way to finish say when the budget may have hidden a quicker one?** The ticket asks for
+  the quickest way, but the search can't know where an open state leads. So a state that can finish
+  gets the quickest way by the clicks that were explored. That way always works, and it's the
+  quickest in the whole form if nothing is unknown. The alternatives were to give such a state no
+  way, or to ask the form about more states than the budget allows.
 
 ## Rules that must always hold
 1. **No false alarm.** A state is called a trap only when everything reachable from it has been
@@ -15,7 +16,8 @@
    unknown, and so is one that leads to an open state and to no known ending.
 4. **Every reported sequence replays exactly,** click by click and state by state.
 5. **Every reported sequence is a shortest one.** A mistake's is the shortest that ends with one of
-   its counted clicks, even if another mistake leads to the same trap sooner.
+   its counted clicks, even if another mistake leads to the same trap sooner. A way to finish is the
+   shortest to any ending by the clicks that were explored (see the open question).
 6. **A screen is reported as unreached exactly when** the caller listed it and no state that was
    found is on it.
 7. **The form is never asked about an ending.**
@@ -25,12 +27,21 @@
 9. **A sure mistake is real.** A person could finish before its route's last click, and can't after
    it.
 10. **With nothing accepted, both reports have the same outcome.**
+11. **A way to finish is real.** It begins at the state that was given, replays exactly, and ends at
+    an ending.
+12. **A state has a way to finish exactly when its verdict is that it can finish.** So if nothing is
+    unknown, a state that was found has one exactly when it isn't a trap.
+13. **Asking for a way to finish changes no verdict and neither report.**
 
 ## Other rules
 - Two states are the same only if their screens, saved bytes and ending flags are all equal.
 - A state that offers no actions, and isn't an ending, is a trap.
 - Endings cost no budget. A budget of 0 is allowed, and leaves the start open unless it's an ending.
-- Among routes of the same length, the one whose actions the form listed first is reported.
+- Among routes of the same length, the one whose actions the form listed first is reported. That
+  goes by the first click where they differ, and holds for ways to finish too, whichever endings
+  they lead to.
+- An ending that the search didn't find has no way to finish, like any other such state.
+- A search does no work for ways to finish until one is asked for.
 - States are listed nearest first, and so are findings and mistakes. Ties are broken as they are for
   routes.
 - Unreached screens are in the caller's order, once each.
@@ -44,4 +55,5 @@
 - The saved bytes before and after a mistake's last click are each printed as a name would be if
   they're valid UTF-8, and otherwise in hex.
 - On a form with a few mistakes, the report by mistake takes about as long as the search at most,
-  however many screens lie beyond them. The open question above has the exception.
+  however many screens lie beyond them. But each mistake has a whole route of its own, which is
+  replayed in full, so very long ones may take longer than the search.
