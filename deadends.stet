@@ -10,6 +10,7 @@ import ./reach { reaches, reaches_in }
 import ./report { Finding, Report }
 import ./routes { Diverged, Route }
 import ./verdicts { Verdict }
+import ./ways
 
 // The states that a search found, with a verdict for each.
 pub type Exploration { chart: Chart, verdicts: List<Verdict> }
@@ -338,6 +339,18 @@ fn Exploration.replayed_route(self, id: Size) -> Route {
   claim if succeeds { routes.replay(result) returned _ }
 
   route = Route { start: @chart.states.key_at(0), clicks: @chart.clicks_to(id) }
+  routes.replay(route)
+  route
+}
+
+// Returns the quickest way from a state to any ending, by the clicks that the search explored. It's
+// none if the state is a trap, is unknown or wasn't found. The route is replayed through the form
+// first.
+export fn Exploration.way_to_finish(self, state: State) -> Route? fails Diverged {
+  id = try @chart.states.position(state)
+  if @verdicts[id] != :can_finish { return none }
+
+  route = Route { start: state, clicks: ways.quickest(@chart, id) }
   routes.replay(route)
   route
 }

@@ -1,0 +1,136 @@
+// Ways to finish on small forms, as a caller gets them.
+
+import ../deadends { Exploration }
+import ../form { Click, Form }
+import ../helpers { ArrowForm, named }
+import ../routes { Diverged, Route }
+
+// Gives the actions of the way from a state.
+fn way_from(found: Exploration, name: Str) -> Text? {
+  route = try found.way_to_finish(named(name))
+  route.clicks.map(click => click.action).join(" ")
+}
+
+fn expiring() -> ArrowForm {
+  ArrowForm([
+    "details continue payment",
+    "payment pay done",
+    "payment back details/expired",
+    "details/expired continue payment/expired",
+    "payment/expired pay payment/expired",
+    "payment/expired back details/expired",
+  ])
+}
+
+test "there's a way to finish until the mistake is made" with Form = expiring() {
+  found = deadends.explore(named("details"), 100)
+  expect way_from(found, "details") == "continue pay"
+  expect way_from(found, "payment") == "pay"
+  expect found.way_to_finish(named("done")) == Route { start: named("done"), clicks: [] }
+  expect way_from(found, "details/expired") is none
+}
+
+test "a state that wasn't found has no way, even if it's an ending" with Form = expiring() {
+  found = deadends.explore(named("details"), 100)
+  expect way_from(found, "payment/other") is none
+  expect way_from(found, "done/other") is none
+}
+
+test "asking changes neither report" with Form = expiring() {
+  found = deadends.explore(named("details"), 100)
+  before = (found.report([]), found.report_by_mistake([], []))
+  _ = way_from(found, each("details", "done", "details/expired", "payment/other"))
+  expect (found.report([]), found.report_by_mistake([], [])) == before
+}
+
+fn detour(after_d: Str = "c") -> ArrowForm {
+  ArrowForm(["a slow b", "a fast c", "b on d", "d on {after_d}", "c send done"])
+}
+
+test "the way is the quickest, and begins at the given state" with Form = detour() {
+  found = deadends.explore(named("a"), 100)
+  expect way_from(found, "a") == "fast send"
+  expect found.way_to_finish(named("b")) == Route {
+    start: named("b"),
+    clicks: [
+      Click { action: "on", state: named("d") },
+      Click { action: "on", state: named("c") },
+      Click { action: "send", state: named("done") },
+    ],
+  }
+}
+
+test "the way may go back through earlier screens"
+    with Form =
+      ArrowForm(["a quit done", "a go b", "b on c", "b back a", "c on d", "d send done"]) {
+  found = deadends.explore(named("a"), 100)
+  expect way_from(found, "b") == "back quit"
+  expect way_from(found, "c") == "on send"
+}
+
+test "a tie goes to the action that's listed first"
+    with Form = ArrowForm([
+      "a right r",
+      "a left l",
+      "l send done/1",
+      "r post done/2",
+      "r send done/1",
+    ]) {
+  found = deadends.explore(named("a"), 100)
+  expect way_from(found, "a") == "right post"
+  expect found.way_to_finish(named("a"))?.clicks.last()?.state == named("done/2")
+}
+
+test "a tie doesn't go to the state that the search found first"
+    with Form = ArrowForm([
+      "a one b",
+      "a two c",
+      "a three d",
+      "b send done/1",
+      "c send done/2",
+      "d late c",
+      "d early b",
+    ]) {
+  expect way_from(deadends.explore(named("a"), 100), "d") == "late send"
+}
+
+test "an unknown state has no way"
+    with Form = ArrowForm(["a on b", "a send done", "b on c", "c send done"]) {
+  found = deadends.explore(named("a"), 1)
+  expect way_from(found, "a") == "send"
+  expect way_from(found, "b") is none
+  expect way_from(found, "done") == ""
+}
+
+test "a larger budget may show a quicker way"
+    with Form = ArrowForm([
+      "a left b",
+      "a right c",
+      "b send done",
+      "c back a",
+      "c on d",
+      "d send done",
+    ]) {
+  expect way_from(deadends.explore(named("a"), 3), "c") == "back left send"
+  expect Form.actions(state: named("d")) never called
+  expect way_from(deadends.explore(named("a"), 4), "c") == "on send"
+}
+
+test "a way that doesn't replay is never returned" with Form = detour() {
+  found = deadends.explore(named("a"), 100)
+  with Form = detour("a") {
+    _ = way_from(found, "b") catch e {
+      expect e.route.start == named("b") and e.at == 1 and e.reached == named("a")
+      expect "{e}" == `a route didn't replay: click 2 led to a different state, on "a"`
+      return
+    }
+  }
+
+  panic("the call should have failed")
+}
+
+test "nor is one whose action is no longer offered" with Form = detour() {
+  found = deadends.explore(named("a"), 100)
+  Form.actions.answer_next(["slow"])
+  expect way_from(found, "a") fails Diverged { at: 0, reached: none, .. }
+}
