@@ -336,3 +336,34 @@ fn compare_mistakes(seed: Int) {
     expect lenient.outcome != :passed or not strands_without(arrows, start, accepted)
   }
 }
+
+// The best of the routes from a state to each ending, if only the explored states may be left.
+fn plain_way(arrows: [Arrow], explored: [State], state: State) -> Route? {
+  known = arrows.filter(arrow => explored.has(named(arrow.from)))
+  (_, positions) = try best_routes(known, state)
+    .filter_map((end, route) => if end.is_ending { route } else { none })
+    .min()
+  clicks = positions.map(at => Click { action: known[at].action, state: named(known[at].to) })
+  Route { start: state, clicks }
+}
+
+test "ways to finish agree with the model on many forms" { compare_ways(each(0..1000)) }
+
+// This one tries other forms each time in a long run.
+test "ways to finish agree with the model on any form" (seed: Int) { compare_ways(seed) }
+
+fn compare_ways(seed: Int) {
+  var rng = random.new(seed)
+  arrows = if rng.below(2) == 0 { random_arrows(edit rng) } else { tangled_arrows(edit rng) }
+  start = named("a/1")
+  with Form = ArrowForm { arrows } {
+    found = deadends.explore(start, u64(rng.below(12)))
+    explored = Form.actions.calls.map(call => call.args.state)
+    seen = distances(arrows, start, state => explored.has(state)).keys()
+    for state in Set.of((names + ["b/3", "b/4"]).map(name => named(name))) {
+      way = found.way_to_finish(state)
+      expect way == if seen.has(state) { plain_way(arrows, explored, state) } else { none }
+      expect (way is not none) == (found.verdict_of(state) == :can_finish)
+    }
+  }
+}
