@@ -79,6 +79,15 @@ fn main() -> Result<(), BoxError> {
     println!("{report}");
     assert_eq!(report.outcome, Outcome::Failed); // Your own test would expect Passed.
 
+    // To see which step is now refused, get the way to finish from just before the last click.
+    let route = &report.mistakes[0].route;
+    let before = route.clicks.iter().nth_back(1).map_or(&route.start, |click| &click.state);
+    if let Some(way) = found.way_to_finish(before, &Permit)? {
+        for click in &way.clicks {
+            println!("{} -> {}", click.action, click.state.screen); // Prints "pay -> done".
+        }
+    }
+
     // Until a mistake can be mended, accept it, so that it doesn't hide the next one.
     let accepted = [Cause { screen: "payment".into(), action: "back".into() }];
     assert_eq!(found.report_by_mistake(&screens, &accepted, &Permit)?.outcome, Outcome::Passed);
@@ -93,6 +102,7 @@ fn main() -> Result<(), BoxError> {
 | `.report(&screens, &form)` | Gives the traps and the unknown states by screen, with a shortest route to each screen's nearest, and the listed screens that weren't reached. Its outcome is `Passed`, `Failed` or, if the budget ran out with no trap found, `Inconclusive`. |
 | `.verdict_of(&state)`, `.states_with(verdict)` | Look up single states. |
 | `.route_to(&state, &form)` | Gives a shortest route to any state that was found. |
+| `.way_to_finish(&state, &form)` | Gives the quickest route from a state to any ending, which has no clicks if the state is one. Ties go to the action that the form listed first. It's `None` if the state is a trap, is unknown or wasn't found. |
 | `replay(&route, &form)` | Makes a route's clicks again, and fails with `Diverged` if one goes differently or comes after an ending. |
 
 The outcome of a report by mistake is the first of these that applies:
@@ -117,6 +127,9 @@ Things to know:
   But if the state before it is unknown, a larger budget may show that the person was stranded
   sooner. A mistake is *sure* if one of its clicks is made from a state that can finish, and it then
   counts only such clicks. Otherwise it's reported as a *possible* mistake.
+- **A way to finish only has clicks that were explored.** It always leads to an ending, but if the
+  budget ran out, a larger one may show a quicker way. There's none from just before a possible
+  mistake, since that state is unknown.
 - **Every state that's found stays in memory.** A million small ones take about 2 seconds and 300 MB
   in an optimized build. The budget counts the states that are tried, and each of those can find as
   many more as it has actions. Each different list of actions is kept too, so a million states

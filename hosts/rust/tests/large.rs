@@ -171,3 +171,59 @@ fn unknown_states_get_no_routes() -> Result<(), BoxError> {
     assert_eq!(form.calls.get(), 0);
     Ok(())
 }
+
+/// A line of rows, each with a way back to the one before, and a way to finish from the last.
+struct Ledger {
+    rows: u32,
+}
+
+fn row(number: u32) -> State {
+    on("row", number.to_string().into())
+}
+
+fn number_of(row: State) -> Result<u32, BoxError> {
+    Ok(String::from_utf8(row.saved)?.parse()?)
+}
+
+impl Form for Ledger {
+    fn actions(&self, state: State) -> Result<Vec<String>, BoxError> {
+        let actions: &[&str] = match number_of(state)? {
+            1 => &["next"],
+            number if number < self.rows => &["back", "next"],
+            _ => &["back", "send"],
+        };
+        Ok(actions.iter().map(|action| action.to_string()).collect())
+    }
+
+    fn next(&self, state: State, action: String) -> Result<State, BoxError> {
+        Ok(match action.as_str() {
+            "back" => row(number_of(state)? - 1),
+            "next" => row(number_of(state)? + 1),
+            _ => on("done", vec![]),
+        })
+    }
+}
+
+#[test]
+fn a_way_to_finish_can_be_very_long() -> Result<(), BoxError> {
+    let form = Ledger { rows: 200_000 };
+    let found = explore(&row(1), 1_000_000, &form)?;
+    let way = found.way_to_finish(&row(2), &form)?.unwrap();
+    assert_eq!((way.start, way.clicks.len()), (row(2), 199_999));
+
+    let (last, others) = way.clicks.split_last().unwrap();
+    assert!(others.iter().all(|click| click.action == "next"));
+    assert_eq!(last.state, on("done", vec![]));
+    Ok(())
+}
+
+#[test]
+fn a_short_way_is_cheap_however_large_the_form() -> Result<(), BoxError> {
+    let form = Ledger { rows: 200_000 };
+    let found = explore(&row(1), 1_000_000, &form)?;
+    for _ in 0..50_000 {
+        let way = found.way_to_finish(&row(199_999), &form)?.unwrap();
+        assert_eq!(way.clicks.len(), 2);
+    }
+    Ok(())
+}

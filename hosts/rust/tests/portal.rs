@@ -112,6 +112,23 @@ Never reached: landlord"#
 }
 
 #[test]
+fn the_way_to_finish_shows_the_step_that_a_mistake_gets_refused() -> Result<(), BoxError> {
+    let form = Portal::Faulty;
+    let found = explore(&start(), 1_000, &form)?;
+    let report = found.report_by_mistake(&[], &[], &form)?;
+    let [.., before, after] = &report.mistakes[0].route.clicks[..] else {
+        panic!("{report}")
+    };
+
+    let way = found.way_to_finish(&before.state, &form)?.unwrap();
+    let actions: Vec<_> = way.clicks.iter().map(|click| &click.action).collect();
+    assert_eq!(way.start, before.state);
+    assert_eq!(actions, ["rent", "enter 650", "submit"]);
+    assert_eq!(found.way_to_finish(&after.state, &form)?, None);
+    Ok(())
+}
+
+#[test]
 fn accepted_mistakes_pass_until_they_are_mended() -> Result<(), BoxError> {
     let accepted = [on_home("rent"), on_home("own")];
     let report = |form: Portal| -> Result<_, BoxError> {
@@ -196,10 +213,23 @@ fn an_error_during_a_report_does_not_lose_the_search() -> Result<(), BoxError> {
 }
 
 #[test]
+fn an_error_during_a_way_to_finish_does_not_lose_the_search() -> Result<(), BoxError> {
+    let found = explore(&start(), 1_000, &Portal::Faulty)?;
+    let Err(stet::Error::Call(error)) = found.way_to_finish(&start(), &Down) else {
+        panic!("the form's error isn't a divergence")
+    };
+    assert_eq!(error.cause.unwrap().to_string(), "the portal is down");
+    assert!(found.way_to_finish(&start(), &Portal::Faulty)?.is_some());
+    Ok(())
+}
+
+#[test]
 fn threads_that_share_a_search_each_replay_through_their_own_form() -> Result<(), BoxError> {
     let found = explore(&start(), 1_000, &Portal::Faulty)?;
     let expected = found.report(&screens(), &Portal::Faulty)?;
     let by_mistake = found.report_by_mistake(&screens(), &[], &Portal::Faulty)?;
+    let before = &by_mistake.mistakes[0].route.clicks[3].state;
+    let way = found.way_to_finish(before, &Portal::Faulty)?;
     let forms = [Portal::Faulty, Portal::Mended].repeat(2);
     let barrier = Barrier::new(forms.len());
     let check = |form: &Portal| {
@@ -215,6 +245,12 @@ fn threads_that_share_a_search_each_replay_through_their_own_form() -> Result<()
             match form {
                 Portal::Faulty => assert_eq!(report.unwrap(), by_mistake),
                 Portal::Mended => assert!(matches!(report, Err(stet::Error::Failed(_)))),
+            }
+
+            let answer = found.way_to_finish(before, form);
+            match form {
+                Portal::Faulty => assert_eq!(answer.unwrap(), way),
+                Portal::Mended => assert!(matches!(answer, Err(stet::Error::Failed(_)))),
             }
         }
     };
