@@ -54,7 +54,7 @@ spec fn are_arrivals(arrivals: [Link?], depths: [Size], links: [List<Size>]) -> 
 }
 
 // The link is one of these, and leads to this state.
-spec fn leads_to(links: [List<Size>], link: Link, to: Int) -> Bool {
+pub spec fn leads_to(links: [List<Size>], link: Link, to: Int) -> Bool {
   link.from < links.size and link.at < links[link.from].size and links[link.from][link.at] == to
 }
 
@@ -63,7 +63,7 @@ spec fn are_actions_of(actions: [Text], clicks: [Click]) -> Bool {
 }
 
 // States are in order of depth, and none is more than a click deeper than the next in line.
-spec fn is_breadth_first(depths: [Size], next: Size) -> Bool {
+pub spec fn is_breadth_first(depths: [Size], next: Size) -> Bool {
   every later in 0..depths.size {
     (every earlier in 0..later { depths[earlier] <= depths[later] })
       and (next >= depths.size or depths[later] <= depths[next] + 1)

@@ -347,6 +347,28 @@ fn Exploration.replayed_route(self, id: Size) -> Route {
 // none if the state is a trap, is unknown or wasn't found. The route is replayed through the form
 // first.
 export fn Exploration.way_to_finish(self, state: State) -> Route? fails Diverged {
+  claim terminates
+  claim never panics
+  claim every logic: Logic {
+    if @is_of(logic) and form_follows(logic) { succeeds }
+  }
+
+  claim if succeeds { (result is not none) == @is_called(state, :can_finish) }
+  claim if succeeds and @is_complete() and @has_found(state) {
+    (result is none) == @is_called(state, :trap)
+  }
+
+  claim if succeeds and result is some(route) {
+    route.start == state and route.end().is_ending and routes.replay(route) returned _
+  }
+
+  // The search saw each of its clicks, and no fewer that lead to an ending.
+  claim if succeeds and result is some(route) {
+    (every at, click in route.clicks { @chart.has_click(route.state_after(at), click) })
+      and @chart.states.position(state) is some(id)
+      and every fewer in 0..route.clicks.size { not ways.finishes_in(@chart, id, fewer) }
+  }
+
   id = try @chart.states.position(state)
   if @verdicts[id] != :can_finish { return none }
 
