@@ -369,6 +369,31 @@ export fn Exploration.way_to_finish(self, state: State) -> Route? fails Diverged
       and every fewer in 0..route.clicks.size { not ways.finishes_in(@chart, id, fewer) }
   }
 
+  // Nobody is sent along a way that they can't take.
+  claim every logic: Logic {
+    if succeeds and @is_of(logic) and result is some(route) { route.is_real(logic) }
+  }
+
+  // With nothing unknown, nobody who could finish is told otherwise, or is sent a long way around.
+  claim every logic: Logic {
+    if succeeds and @is_of(logic) and @is_complete() and logic.leads_to(@start(), state) {
+      (result is not none) == logic.can_finish(state)
+    }
+  } by {
+    @finds_what_is_reachable(logic, state)
+    @verdict_is_right(logic, state)
+  }
+
+  claim every logic: Logic {
+    if succeeds and @is_of(logic) and @is_complete() and result is some(route) {
+      logic.finishes_no_sooner(state, route.clicks.size)
+    }
+  } by {
+    if result is some(route) and @chart.states.position(state) is some(id) {
+      @hides_no_quicker_way(logic, id, route.clicks.size)
+    }
+  }
+
   id = try @chart.states.position(state)
   if @verdicts[id] != :can_finish { return none }
 

@@ -58,3 +58,10 @@ pub spec fn Logic.can_finish(self, from: State) -> Bool {
 pub spec fn Logic.takes_at_least(self, from: State, to: State, clicks: Int) -> Bool {
   every fewer in 0..clicks { not @leads_in(from, to, fewer) }
 }
+
+// A person in this state can't get to any ending in fewer clicks than this.
+pub spec fn Logic.finishes_no_sooner(self, from: State, clicks: Int) -> Bool {
+  every ending: State {
+    if ending.is_ending { @takes_at_least(from, ending, clicks) }
+  }
+}

@@ -128,3 +128,23 @@ pub proof fn Chart.misses_no_way(self, logic: Logic, from: Size, target: State) 
     @links_follow(logic, from, target, clicks.count)
   }
 }
+
+// If no state is open, a way through the form is a way along the links, click for click.
+pub proof fn Chart.has_every_way(self, logic: Logic, from: Size, target: State, clicks: Int) {
+  require @matches(logic), from < @states.size, @links.size == @states.size
+  claim if logic.leads_in(@states.key_at(from), target, clicks) {
+    @states.position(target) is some(to) and reaches_in(@links, from, to, clicks)
+  }
+
+  decreases max(clicks, 0)
+
+  if clicks > 0 {
+    prove every at, click in @answers[from] {
+      if logic.leads_in(click.state, target, clicks - 1) {
+        @states.position(target) is some(to) and reaches_in(@links, from, to, clicks)
+      }
+    } by {
+      @has_every_way(logic, @links[from][at], target, clicks - 1)
+    }
+  }
+}

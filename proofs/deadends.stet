@@ -36,3 +36,22 @@ pub proof fn Exploration.finds_what_is_reachable(self, logic: Logic, state: Stat
     @chart.links_are_real(logic, 0, id)
   }
 }
+
+// If no state is open, the whole form has no quicker way to an ending than the chart does.
+proof fn Exploration.hides_no_quicker_way(self, logic: Logic, id: Size, clicks: Int) {
+  require @is_of(logic), @is_complete(), id < @chart.states.size
+  require every fewer in 0..clicks { not ways.finishes_in(@chart, id, fewer) }
+
+  spec state = @chart.states.key_at(id)
+  claim logic.finishes_no_sooner(state, clicks)
+
+  prove every ending: State {
+    if ending.is_ending { logic.takes_at_least(state, ending, clicks) }
+  } by {
+    prove every fewer in 0..clicks {
+      not (ending.is_ending and logic.leads_in(state, ending, fewer))
+    } by {
+      @chart.has_every_way(logic, id, ending, fewer)
+    }
+  }
+}
