@@ -129,7 +129,8 @@ Things to know:
   counts only such clicks. Otherwise it's reported as a *possible* mistake.
 - **A way to finish only has clicks that were explored.** It always leads to an ending, but if the
   budget ran out, a larger one may show a quicker way. There's none from just before a possible
-  mistake, since that state is unknown.
+  mistake, since that state is unknown. Each call looks outward from your state until it meets an
+  ending, which takes about 0.1 s for a million states, and then replays the route.
 - **Every state that's found stays in memory.** A million small ones take about 2 seconds and 300 MB
   in an optimized build. The budget counts the states that are tried, and each of those can find as
   many more as it has actions. Each different list of actions is kept too, so a million states
@@ -168,14 +169,20 @@ Things to know:
   Mistakes with shorter routes come first.
 - The report by mistake has just the entries that match no mistake, the number of unknown states,
   and the outcome that's given above. With nothing accepted, both reports have the same outcome.
-- Making either report ends, and never panics.
+- A state has a way to finish exactly when it's said to be able to finish. So if nothing is unknown,
+  a state that was found has one exactly when it isn't a trap.
+- A way to finish begins at the state that you gave and ends at an ending. No way from there to any
+  ending, by the clicks that were explored, is quicker.
+- Making either report or a way to finish ends, and never panics.
 
 **For a form that behaves,** which means that it always gives the same answer to the same question.
 These are about the whole form, including the part that the budget didn't reach:
-- Every route replays, so the reports and `route_to` never fail with `Diverged`. Given a route of
-  your own, `replay` accepts it exactly when a person could take it.
-- No way to a state is shorter than its route, and no way to any state that a finding counts is
-  shorter than the finding's.
+- Every route replays, so the reports, `route_to` and `way_to_finish` never fail with `Diverged`.
+  Given a route of your own, `replay` accepts it exactly when a person could take it.
+- No way from the start to a state is shorter than its route, and no way to any state that a finding
+  counts is shorter than the finding's.
+- A person really can take a way to finish. If nothing is unknown, there's no quicker one, and every
+  state that a person can get to and finish from has one.
 - A person can get to every state that was found. They really can finish from one that's said to
   be able to, and really can't from a trap, or from a trap's turning point.
 - Nobody can finish after a mistake's route. If the mistake is sure, they could just before its last
@@ -200,14 +207,15 @@ panic if it finds some four billion states.
 returned. If it doesn't replay exactly, the call fails.
 
 **Only tested:**
-- Which of several equally short routes is reported, the order of findings and of mistakes whose
-  routes are equally short, and the order of `states_with`, of unreached screens and of entries that
-  match nothing. These are compared with a plain model on a thousand random forms.
+- Which of several equally short routes or ways to finish is given, the order of findings and of
+  mistakes whose routes are equally short, and the order of `states_with`, of unreached screens and
+  of entries that match nothing. These are compared with a plain model on a thousand random forms.
 - That `states_with` lists a state once, and that an unreached screen or an entry that matches
   nothing is reported once if you list it twice.
 - What a `Diverged` says about the click that went differently, and the reports' text. A thousand
   random reports by screen with awkward names are printed and read back, down to the marked click.
   The report by mistake prints its routes with the same code, and the rest is tested by examples.
 - Calls from Rust, which test/hosts.sh runs: errors from the form, threads that share an
-  `Exploration`, forms of a million states, and that the report by mistake asks the form nothing
-  about the 100,000 screens beyond a mistake. Times and memory were measured by hand.
+  `Exploration`, forms of a million states, a way to finish of 199,999 clicks, and that the report
+  by mistake asks the form nothing about the 100,000 screens beyond a mistake. Times and memory were
+  measured by hand.
