@@ -146,54 +146,65 @@ Things to know:
 - An error from your `Form` ends the call, and comes back as the `cause` of a `CallError`.
 
 ## What's proved
-**For any form and any budget,** in terms of the answers that the form gave:
-- A state is called a trap exactly when everything reachable from it was explored and none of it is
-  an ending. It's said to be able to finish exactly when some clicks lead from it to an ending.
-- A state that the budget left open is unknown, and nothing is unknown if none was left open.
+A state is *open* if the search found it but had no budget left to try its actions. An ending is
+never open. A *finding* is one entry in the report by screen, and its *turning point* is the place
+that's marked on its route.
+
+**For any form and any budget,** going only by the clicks that the search explored:
+- A state is `Trap` exactly when everything reachable from it was explored and none of it is an
+  ending. It's `CanFinish` exactly when it's an ending or explored clicks lead from it to one.
+- An open state is `Unknown`, and nothing is unknown if no state is open.
 - The search ends, and keeps to its budget. It spends none on an ending or twice on one state, and
   leaves a state open only when the budget is used up.
 - The form is never asked about an ending, in a search or in a replay.
 - Every click of a route is one that the form gave during the search, from the state before it.
-- A screen with trapped states has exactly one finding for them, and likewise for unknown states.
-  The finding has their number, and a route to one of them. Its turning point is the first place on
-  that route with their verdict. Findings with shorter routes come first.
+- A screen with traps has exactly one finding for them, which has their number and a route to one of
+  them. Its turning point is the first trap on that route. Shorter routes come first. The same goes
+  for unknown states, which have a list of their own.
 - A listed screen is reported as unreached exactly when no state that was found is on it.
 - In the report by screen, a form fails exactly when a trap was found, or nothing is unknown and a
   listed screen is unreached. It's inconclusive exactly when something is unknown and no trap was
   found. Otherwise it passes.
-- Every explored click from a state that isn't a trap into one that is has the screen and action of
-  exactly one mistake. There are no other mistakes, except the one at a start that's a trap.
-- A mistake is sure exactly when one of its clicks is from a state that can finish, and accepted
-  exactly when you listed its screen and action. It has the number of states that its counted clicks
-  are made from, and a route that ends with one of those clicks from the nearest such state.
-  Mistakes with shorter routes come first.
-- The report by mistake has just the entries that match no mistake, the number of unknown states,
-  and the outcome that's given above. With nothing accepted, both reports have the same outcome.
-- A state has a way to finish exactly when it's said to be able to finish. So if nothing is unknown,
-  a state that was found has one exactly when it isn't a trap.
+- If the start is a trap, that's the only mistake. It's called sure, though it has no click, and
+  what's said below about a mistake's clicks doesn't apply to it.
+- Otherwise, every stranding click belongs to exactly one mistake, and there are no other mistakes.
+- A mistake is sure exactly when one of its clicks is from a `CanFinish` state. It's accepted
+  exactly when you listed its screen and action.
+- A sure mistake counts the `CanFinish` states that it's made from, and a possible one counts the
+  unknown ones. Its route goes to the nearest of those, and then makes the stranding click. Mistakes
+  with shorter routes come first.
+- The report by mistake lists exactly the accepted entries that match no mistake. It has the right
+  number of unknown states, and its outcome follows the four rules above. With nothing accepted,
+  both reports have the same outcome.
+- A state has a way to finish exactly when it's `CanFinish`. So if nothing is unknown, a state that
+  was found has one exactly when it isn't a trap.
 - A way to finish begins at the state that you gave and ends at an ending. No way from there to any
   ending, by the clicks that were explored, is quicker.
-- Making either report or a way to finish ends, and never panics.
+- A call for either report or for a way to finish always ends, and never panics.
 
-**For a form that behaves,** which means that it always gives the same answer to the same question.
-These are about the whole form, including the part that the budget didn't reach:
+**For a form that behaves,** which means that it always gives the same answer to the same question,
+during the search and after it. These are about the whole form, including the part that the budget
+didn't reach:
 - Every route replays, so the reports, `route_to` and `way_to_finish` never fail with `Diverged`.
-  Given a route of your own, `replay` accepts it exactly when a person could take it.
-- No way from the start to a state is shorter than its route, and no way to any state that a finding
-  counts is shorter than the finding's.
+- `replay` accepts a route of your own exactly when a person in its first state could take it. It
+  doesn't check that anyone can get to that state.
+- `route_to` gives a shortest way from the start. No state that a finding counts can be reached in
+  fewer clicks than the finding's route has.
 - A person really can take a way to finish. If nothing is unknown, there's no quicker one, and every
   state that a person can get to and finish from has one.
-- A person can get to every state that was found. They really can finish from one that's said to
-  be able to, and really can't from a trap, or from a trap's turning point.
+- A person can get to every state that was found. They really can finish from a `CanFinish` state,
+  and really can't from a trap.
 - Nobody can finish after a mistake's route. If the mistake is sure, they could just before its last
   click. If nothing is unknown, every mistake is sure, and every click that really strands a person
   belongs to one.
-- If the report by mistake passes, a person who makes no accepted click can always finish.
+- If the report by mistake passes, a person who hasn't yet made an accepted click can still finish.
+  They may have to make one to do so, since the same action can be safe in one state and strand a
+  person in another.
 - If the report by screen passes, nobody can be stranded and every listed screen can be reached. If
   it fails, somebody can be stranded or a listed screen can't be reached.
-- If nothing is unknown, every screen on which a person can be stranded has a finding, the unreached
-  screens are just the listed ones that nobody can reach, and a person could still finish right up
-  to the click that a trap's finding marks.
+- If nothing is unknown, every screen on which a person can be stranded has a finding, and they
+  could still finish anywhere on its route before the turning point. The unreached screens are then
+  exactly the listed ones that nobody can reach.
 
 proved.stet has the claims about a search and its reports together, and logic.stet defines their
 terms.
@@ -204,7 +215,9 @@ doesn't run out, and they don't cover the generated Rust that passes values in a
 panic if it finds some four billion states.
 
 **Checked on every call:** a route is replayed through the form, click by click, before it's
-returned. If it doesn't replay exactly, the call fails.
+returned. If it doesn't replay exactly, the call fails. Nothing else is checked again. So if the
+form changes, search again: an old search can still pass, miss a quicker way, or say that there's no
+way to finish.
 
 **Only tested:**
 - Which of several equally short routes or ways to finish is given, the order of findings and of
