@@ -48,3 +48,52 @@ Each of these could hurt a user, but is allowed by README.md or NOTES.md. The wo
 7. **Should invisible characters be escaped?** If a click changes the saved text from `yes` to `yes`
    and U+FE0F, the lines `saved before` and `saved after` look the same. U+3164 alone prints as a
    blank, without quotes. A zero-width space, a no-break space and control characters are escaped.
+
+## 2027-01-07, of b6c7b19
+**No bug found.** This review looked where the one above didn't. The code is the same in both.
+
+### What I tried
+All of it was from a Rust caller, against a release build.
+- Every form with one ending and up to four other states of up to two actions each, at each budget
+  from 0 to 4. That's 4.6 million searches, which I compared with a model that lists every sequence
+  of clicks. The verdicts, routes, ways to finish and the whole text of both reports all agreed.
+- Every Unicode character and every pair of bytes as saved data, and broken UTF-8 at several
+  offsets. Each was read back from the report unchanged. No two pairs of 820 names that were made of
+  the report's own punctuation printed alike.
+- A search that's kept for long: over 400,000 calls, most of which met an error, a panic or a changed
+  form, and 20,000 searches that outlived their threads. Memory stayed at 3 MB.
+- Memory limits from 1 byte to 64 MB, and stacks from 16 to 256 KB. Each call gave the right answer
+  or an error, and the search stayed usable.
+- A report of over 4 GB, 20 MB of saved bytes printed, 40 million clicks in one search, five
+  mistakes that are each made from a million states, and states or lists of actions that are nearly
+  alike. Nothing took more than ten seconds.
+- The tickets' large cases from a caller that isn't optimized, as under a plain `cargo test`. The way
+  of 199,999 clicks took about a second.
+
+### For the owner to decide
+Each of these could hurt a user, but is allowed by the tickets, README.md or NOTES.md. The worst come
+first, and the numbers carry on from the list above.
+
+8. **Should README.md warn that giving up can count as finishing?** Take case 1 of the ticket, and
+   let `withdraw` lead from `payment` and `payment/expired` to an ending. The form now passes, though
+   nobody who went back can ever pay. Any ending will do, as you asked, but nothing tells an author
+   which endings to leave out of the sample actions.
+9. **Should the help desk be able to choose the ending?** In the mended demo form, the way to finish
+   ends on `not_eligible` for 8 of the 15 states that aren't endings. From the start it's `rent`,
+   `enter 0`. An applicant who has uploaded their evidence and gone back to `home` is told to change
+   `rent` to `own` and enter 0, which drops their document and rules them out.
+10. **Should the report by mistake say where the unknown states begin?** Take case 1 again, and let
+    the form count each refused `pay` in its saved bytes. `back` still strands a person, but the
+    states beyond it never repeat, so no budget is enough. With a budget of a million, the report
+    says only that it's inconclusive and that 1,000,001 states are unknown. The report by screen does
+    mark `back`, even with a budget of 100, but README.md doesn't send the reader there.
+11. **Should a screen count as reached if only stranded people see it?** Take
+    `a: send done, back b/stale`; `b/stale: on landlord/stale`, with `landlord` listed and `back` on
+    `a` accepted. The form passes, though nobody who sees `landlord` can finish.
+12. **Should README.md say that clicks take memory too?** It gives 2 seconds and 300 MB for a million
+    small states. With the same 21 actions each, they took 8 s and 780 MB. And 200,000 states with
+    200 actions each, all but one of them refused, took 900 MB.
+13. **Should printing a report be able to fail without an error?** If a caller shortens a finding's
+    route to before its turning point, or prints under a tight `Limits::memory`, `{report}` gives one
+    line of error text in angle brackets, in place of the whole report. `report.text()` returns a
+    `Result`, but README.md doesn't mention it.
