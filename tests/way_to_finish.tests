@@ -116,6 +116,21 @@ test "a larger budget may show a quicker way"
   expect way_from(deadends.explore(named("a"), 4), "c") == "on send"
 }
 
+// From c, it takes three clicks to go back and quit. The arrows that are given lead on from e.
+fn quit_or_go_on(onward: [Str]) -> ArrowForm {
+  var form = ArrowForm(["a quit done", "a go b", "b back a", "b on c", "c back b", "c on e"])
+  form.arrows.append(ArrowForm(onward).arrows)
+  form
+}
+
+test "a longer way can be told from the quickest" with Form = quit_or_go_on(["e send done"]) {
+  longer = deadends.explore(named("a"), 3).way_to_finish(named("c"))
+  with Form = quit_or_go_on(["e on f", "f send done"]) {
+    quickest = deadends.explore(named("a"), 100).way_to_finish(named("c"))
+    expect longer != quickest
+  }
+}
+
 test "a way that doesn't replay is never returned" with Form = detour() {
   found = deadends.explore(named("a"), 100)
   with Form = detour("a") {
