@@ -83,7 +83,7 @@ fn main() -> Result<(), BoxError> {
     let route = &report.mistakes[0].route;
     let before = route.clicks.iter().nth_back(1).map_or(&route.start, |click| &click.state);
     if let Some(way) = found.way_to_finish(before, &Permit)? {
-        for click in &way.clicks {
+        for click in &way.route.clicks {
             println!("{} -> {}", click.action, click.state.screen); // Prints "pay -> done".
         }
     }

@@ -10,7 +10,7 @@ import ./reach { reaches, reaches_in }
 import ./report { Finding, Report }
 import ./routes { Diverged, Route }
 import ./verdicts { Verdict }
-import ./ways
+import ./ways { Way }
 
 // The states that a search found, with a verdict for each.
 pub type Exploration { chart: Chart, verdicts: List<Verdict> }
@@ -343,10 +343,10 @@ fn Exploration.replayed_route(self, id: Size) -> Route {
   route
 }
 
-// Returns the quickest way from a state to any ending, by the clicks that the search explored. It's
-// none if the state is a trap, is unknown or wasn't found. The route is replayed through the form
-// first.
-export fn Exploration.way_to_finish(self, state: State) -> Route? fails Diverged {
+// Returns the quickest way from a state to any ending, by the clicks that the search explored, and
+// whether it's known to be the quickest in the whole form. It's none if the state is a trap, is
+// unknown or wasn't found. The route is replayed through the form first.
+export fn Exploration.way_to_finish(self, state: State) -> Way? fails Diverged {
   claim terminates
   claim never panics
   claim every logic: Logic {
@@ -358,23 +358,31 @@ export fn Exploration.way_to_finish(self, state: State) -> Route? fails Diverged
     (result is none) == @is_called(state, :trap)
   }
 
-  claim if succeeds and result is some(route) {
-    route.start == state and route.end().is_ending and routes.replay(route) returned _
+  claim if succeeds and result is some(way) {
+    way.route.start == state and way.route.end().is_ending and routes.replay(way.route) returned _
   }
 
   // The search saw each of its clicks, and no fewer that lead to an ending.
-  claim if succeeds and result is some(route) {
-    (every at, click in route.clicks { @chart.has_click(route.state_after(at), click) })
+  claim if succeeds and result is some(way) {
+    (every at, click in way.route.clicks { @chart.has_click(way.route.state_after(at), click) })
       and @chart.states.position(state) is some(id)
-      and every fewer in 0..route.clicks.size { not ways.finishes_in(@chart, id, fewer) }
+      and every fewer in 0..way.route.clicks.size { not ways.finishes_in(@chart, id, fewer) }
   }
+
+  // It's known to be the quickest unless an open state is near enough to beat it.
+  claim if succeeds and result is some(way) {
+    @chart.states.position(state) is some(id)
+      and way.is_known_quickest == not ways.may_be_beaten(@chart, id, way.route.clicks.size)
+  }
+
+  claim if succeeds and @is_complete() and result is some(way) { way.is_known_quickest }
 
   // Nobody is sent along a way that they can't take.
   claim every logic: Logic {
-    if succeeds and @is_of(logic) and result is some(route) { route.is_real(logic) }
+    if succeeds and @is_of(logic) and result is some(way) { way.route.is_real(logic) }
   }
 
-  // With nothing unknown, nobody who could finish is told otherwise, or is sent a long way around.
+  // With nothing unknown, nobody who could finish is told otherwise.
   claim every logic: Logic {
     if succeeds and @is_of(logic) and @is_complete() and logic.leads_to(@start(), state) {
       (result is not none) == logic.can_finish(state)
@@ -384,13 +392,14 @@ export fn Exploration.way_to_finish(self, state: State) -> Route? fails Diverged
     @verdict_is_right(logic, state)
   }
 
+  // Whatever the budget, nobody is sent a long way around and told that it's the quickest.
   claim every logic: Logic {
-    if succeeds and @is_of(logic) and @is_complete() and result is some(route) {
-      logic.finishes_no_sooner(state, route.clicks.size)
+    if succeeds and @is_of(logic) and result is some(way) and way.is_known_quickest {
+      logic.finishes_no_sooner(state, way.route.clicks.size)
     }
   } by {
-    if result is some(route) and @chart.states.position(state) is some(id) {
-      @hides_no_quicker_way(logic, id, route.clicks.size)
+    if @is_complete() and result is some(way) and @chart.states.position(state) is some(id) {
+      @hides_no_quicker_way(logic, id, way.route.clicks.size)
     }
   }
 
@@ -399,7 +408,7 @@ export fn Exploration.way_to_finish(self, state: State) -> Route? fails Diverged
 
   route = Route { start: state, clicks: ways.quickest(@chart, id) }
   routes.replay(route)
-  route
+  Way { route, is_known_quickest: true }
 }
 
 // The states on one screen that have the same verdict.

@@ -3,6 +3,16 @@
 import ./chart { Chart, Link, is_breadth_first, leads_to }
 import ./form { Click }
 import ./reach { Clicks, reaches, reaches_in }
+import ./routes { Route }
+
+// A way to finish from some state.
+pub data Way {
+  // The fewest explored clicks that lead from that state to an ending.
+  route: Route,
+  // The whole form has no quicker way. If this is false, a state that the budget left open is near
+  // enough that it may lead to an ending sooner.
+  is_known_quickest: Bool,
+}
 
 // A breadth-first walk along a chart's links. It's made afresh for each question, and holds only
 // the states that it has met, so a state that's near an ending is cheap to ask about in any chart.
@@ -57,6 +67,15 @@ spec fn Walk.has_passed(self, chart: Chart, next: Size) -> Bool {
 pub spec fn finishes_in(chart: Chart, from: Size, clicks: Int) -> Bool {
   any end in 0..chart.states.size {
     chart.states.key_at(end).is_ending and reaches_in(chart.links, from, end, clicks)
+  }
+}
+
+// The links lead from the state to an open one in at least two fewer clicks than this. It takes a
+// click more to finish from there, so a way through it may be quicker.
+pub spec fn may_be_beaten(chart: Chart, from: Size, clicks: Int) -> Bool {
+  any open in chart.links.size..chart.states.size {
+    not chart.states.key_at(open).is_ending
+      and any fewer in 0..clicks - 1 { reaches_in(chart.links, from, open, fewer) }
   }
 }
 

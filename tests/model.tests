@@ -7,6 +7,7 @@ import ../helpers { Arrow, ArrowForm, named }
 import ../mistakes { Cause, Mistake, MistakeReport }
 import ../routes { Route }
 import ../verdicts { Verdict }
+import ../ways { Way }
 
 const names: List<Text> = ["a/1", "a/2", "a/3", "b/1", "b/2", "c/1", "c/2", "d", "done/1", "done/2"]
 const screens: List<Text> = ["a", "b", "c", "d", "done", "nowhere"]
@@ -338,13 +339,16 @@ fn compare_mistakes(seed: Int) {
 }
 
 // The best of the routes from a state to each ending, if only the explored states may be left.
-fn plain_way(arrows: [Arrow], explored: [State], state: State) -> Route? {
+fn plain_way(arrows: [Arrow], explored: [State], state: State) -> Way? {
   known = arrows.filter(arrow => explored.has(named(arrow.from)))
   (_, positions) = try best_routes(known, state)
     .filter_map((end, route) => if end.is_ending { route } else { none })
     .min()
   clicks = positions.map(at => Click { action: known[at].action, state: named(known[at].to) })
-  Route { start: state, clicks }
+  is_in_doubt = distances(arrows, state, each => explored.has(each)).any(
+    (other, away) => not other.is_ending and not explored.has(other) and clicks.size - away >= 2
+  )
+  Way { route: Route { start: state, clicks }, is_known_quickest: not is_in_doubt }
 }
 
 test "ways to finish agree with the model on many forms" { compare_ways(each(0..1000)) }
@@ -355,15 +359,50 @@ test "ways to finish agree with the model on any form" (seed: Int) { compare_way
 fn compare_ways(seed: Int) {
   var rng = random.new(seed)
   arrows = if rng.below(2) == 0 { random_arrows(edit rng) } else { tangled_arrows(edit rng) }
+  compare_ways_on(arrows, u64(rng.below(12)))
+}
+
+fn compare_ways_on(arrows: [Arrow], budget: u64) {
   start = named("a/1")
   with Form = ArrowForm { arrows } {
-    found = deadends.explore(start, u64(rng.below(12)))
+    found = deadends.explore(start, budget)
     explored = Form.actions.calls.map(call => call.args.state)
     seen = distances(arrows, start, state => explored.has(state)).keys()
     for state in Set.of((names + ["b/3", "b/4"]).map(name => named(name))) {
       way = found.way_to_finish(state)
       expect way == if seen.has(state) { plain_way(arrows, explored, state) } else { none }
       expect (way is not none) == (found.verdict_of(state) == :can_finish)
+
+      // This takes no notice of the budget, so it says what's really so.
+      if way is some(given) and given.is_known_quickest {
+        expect distances(arrows, state, _ => true)
+          .all((end, clicks) => not end.is_ending or clicks >= given.route.clicks.size)
+      }
     }
   }
+}
+
+// An open state is seldom near enough to matter in the forms above. In this one the start has a way
+// to finish, and the other states are a ladder that leads away from it, mostly with ways back.
+fn ladder_arrows(edit rng: random.Rng) -> List<Arrow> {
+  rungs = names.filter(name => not named(name).is_ending)
+  var arrows: List<Arrow> = [Arrow { from: "a/1", action: "quit", to: "done/1" }]
+  for at, from in rungs {
+    if rungs.get(at + 1) is some(to) { arrows.push(Arrow { from, action: "on", to }) }
+    if at > 0 and rng.below(8) > 0 {
+      arrows.push(Arrow { from, action: "back", to: rungs[at - 1] })
+    }
+
+    if rng.below(3) == 0 {
+      arrows.push(Arrow { from, action: "jump", to: names[rng.below(names.size)] })
+    }
+  }
+
+  rng.shuffle(edit arrows)
+  arrows
+}
+
+test "ways on many ladders agree with the model" {
+  var rng = random.new(each(0..100))
+  compare_ways_on(ladder_arrows(edit rng), u64(each(0..9)))
 }

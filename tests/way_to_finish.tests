@@ -7,8 +7,12 @@ import ../routes { Diverged, Route }
 
 // Gives the actions of the way from a state.
 fn way_from(found: Exploration, name: Str) -> Text? {
-  route = try found.way_to_finish(named(name))
-  route.clicks.map(click => click.action).join(" ")
+  way = try found.way_to_finish(named(name))
+  way.route.clicks.map(click => click.action).join(" ")
+}
+
+fn is_known_quickest(found: Exploration, name: Str) -> Bool? {
+  found.way_to_finish(named(name))?.is_known_quickest
 }
 
 fn expiring() -> ArrowForm {
@@ -26,7 +30,7 @@ test "there's a way to finish until the mistake is made" with Form = expiring() 
   found = deadends.explore(named("details"), 100)
   expect way_from(found, "details") == "continue pay"
   expect way_from(found, "payment") == "pay"
-  expect found.way_to_finish(named("done")) == Route { start: named("done"), clicks: [] }
+  expect found.way_to_finish(named("done"))?.route == Route { start: named("done"), clicks: [] }
   expect way_from(found, "details/expired") is none
 }
 
@@ -50,7 +54,7 @@ fn detour(after_d: Str = "c") -> ArrowForm {
 test "the way is the quickest, and begins at the given state" with Form = detour() {
   found = deadends.explore(named("a"), 100)
   expect way_from(found, "a") == "fast send"
-  expect found.way_to_finish(named("b")) == Route {
+  expect found.way_to_finish(named("b"))?.route == Route {
     start: named("b"),
     clicks: [
       Click { action: "on", state: named("d") },
@@ -78,7 +82,7 @@ test "a tie goes to the action that's listed first"
     ]) {
   found = deadends.explore(named("a"), 100)
   expect way_from(found, "a") == "right post"
-  expect found.way_to_finish(named("a"))?.clicks.last()?.state == named("done/2")
+  expect found.way_to_finish(named("a"))?.route.clicks.last()?.state == named("done/2")
 }
 
 test "a tie doesn't go to the state that the search found first"
@@ -129,6 +133,32 @@ test "a longer way can be told from the quickest" with Form = quit_or_go_on(["e 
     quickest = deadends.explore(named("a"), 100).way_to_finish(named("c"))
     expect longer != quickest
   }
+}
+
+test "a way isn't known to be the quickest while an open state may beat it"
+    with Form = quit_or_go_on(["e send done"]) {
+  short = deadends.explore(named("a"), 3)
+  expect way_from(short, "c") == "back back quit" and is_known_quickest(short, "c") == false
+  expect Form.actions(state: named("e")) never called
+
+  enough = deadends.explore(named("a"), 4)
+  expect way_from(enough, "c") == "on send" and is_known_quickest(enough, "c") == true
+}
+
+test "an open state that's too far away casts no doubt" with Form = quit_or_go_on(["e send done"]) {
+  found = deadends.explore(named("a"), 3)
+  expect way_from(found, "b") == "back quit" and is_known_quickest(found, "b") == true
+  expect way_from(found, "a") == "quit" and is_known_quickest(found, "a") == true
+  expect way_from(found, "done") == "" and is_known_quickest(found, "done") == true
+  expect way_from(found, "e") is none
+}
+
+test "nor does one that could only tie" with Form = quit_or_go_on(["e on f", "f send done"]) {
+  near = deadends.explore(named("a"), 3)
+  expect way_from(near, "c") == "back back quit" and is_known_quickest(near, "c") == false
+
+  far = deadends.explore(named("a"), 4)
+  expect way_from(far, "c") == "back back quit" and is_known_quickest(far, "c") == true
 }
 
 test "a way that doesn't replay is never returned" with Form = detour() {

@@ -208,10 +208,10 @@ impl Form for Ledger {
 fn a_way_to_finish_can_be_very_long() -> Result<(), BoxError> {
     let form = Ledger { rows: 200_000 };
     let found = explore(&row(1), 1_000_000, &form)?;
-    let way = found.way_to_finish(&row(2), &form)?.unwrap();
-    assert_eq!((way.start, way.clicks.len()), (row(2), 199_999));
+    let route = found.way_to_finish(&row(2), &form)?.unwrap().route;
+    assert_eq!((route.start, route.clicks.len()), (row(2), 199_999));
 
-    let (last, others) = way.clicks.split_last().unwrap();
+    let (last, others) = route.clicks.split_last().unwrap();
     assert!(others.iter().all(|click| click.action == "next"));
     assert_eq!(last.state, on("done", vec![]));
     Ok(())
@@ -223,7 +223,7 @@ fn a_short_way_is_cheap_however_large_the_form() -> Result<(), BoxError> {
     let found = explore(&row(1), 1_000_000, &form)?;
     for _ in 0..50_000 {
         let way = found.way_to_finish(&row(199_999), &form)?.unwrap();
-        assert_eq!(way.clicks.len(), 2);
+        assert_eq!(way.route.clicks.len(), 2);
     }
     Ok(())
 }

@@ -121,8 +121,9 @@ fn the_way_to_finish_shows_the_step_that_a_mistake_gets_refused() -> Result<(), 
     };
 
     let way = found.way_to_finish(&before.state, &form)?.unwrap();
-    let actions: Vec<_> = way.clicks.iter().map(|click| &click.action).collect();
-    assert_eq!(way.start, before.state);
+    let actions: Vec<_> = way.route.clicks.iter().map(|click| &click.action).collect();
+    assert_eq!(way.route.start, before.state);
+    assert!(way.is_known_quickest);
     assert_eq!(actions, ["rent", "enter 650", "submit"]);
     assert_eq!(found.way_to_finish(&after.state, &form)?, None);
     Ok(())
