@@ -1,11 +1,7 @@
 # Notes
 
 ## Open questions
-- **Should a way to finish say when the budget may have hidden a quicker one?** The ticket asks for
-  the quickest way, but the search can't know where an open state leads. So a state that can finish
-  gets the quickest way by the clicks that were explored. That way always works, and it's the
-  quickest in the whole form if nothing is unknown. The alternatives were to give such a state no
-  way, or to ask the form about more states than the budget allows.
+None.
 
 ## Rules that must always hold
 1. **No false alarm.** A state is called a trap only when everything reachable from it has been
@@ -17,7 +13,8 @@
 4. **Every reported sequence replays exactly,** click by click and state by state.
 5. **Every reported sequence is a shortest one.** A mistake's is the shortest that ends with one of
    its counted clicks, even if another mistake leads to the same trap sooner. A way to finish is the
-   shortest to any ending by the clicks that were explored (see the open question).
+   shortest to any ending by the clicks that were explored, and says whether it's known to be the
+   quickest in the whole form.
 6. **A screen is reported as unreached exactly when** the caller listed it and no state that was
    found is on it.
 7. **The form is never asked about an ending.**
@@ -32,6 +29,8 @@
 12. **A state has a way to finish exactly when its verdict is that it can finish.** So if nothing is
     unknown, a state that was found has one exactly when it isn't a trap.
 13. **Asking for a way to finish changes no verdict and neither report.**
+14. **If a way to finish is said to be the quickest, the whole form has no quicker one,** whatever
+    the budget. If nothing is unknown, every way is said to be.
 
 ## Other rules
 - Two states are the same only if their screens, saved bytes and ending flags are all equal.

@@ -102,7 +102,7 @@ fn main() -> Result<(), BoxError> {
 | `.report(&screens, &form)` | Gives the traps and the unknown states by screen, with a shortest route to each screen's nearest, and the listed screens that weren't reached. Its outcome is `Passed`, `Failed` or, if the budget ran out with no trap found, `Inconclusive`. |
 | `.verdict_of(&state)`, `.states_with(verdict)` | Look up single states. |
 | `.route_to(&state, &form)` | Gives a shortest route to any state that was found. |
-| `.way_to_finish(&state, &form)` | Gives the quickest route from a state to any ending, which has no clicks if the state is one. Ties go to the action that the form listed first. It's `None` if the state is a trap, is unknown or wasn't found. |
+| `.way_to_finish(&state, &form)` | Gives a `Way`. Its `route` is the quickest by explored clicks from a state to any ending, and has no clicks if the state is one. Ties go to the action that the form listed first. Its `is_known_quickest` says that the whole form has no quicker way. The answer is `None` if the state is a trap, is unknown or wasn't found. |
 | `replay(&route, &form)` | Makes a route's clicks again, and fails with `Diverged` if one goes differently or comes after an ending. |
 
 The outcome of a report by mistake is the first of these that applies:
@@ -127,10 +127,12 @@ Things to know:
   But if the state before it is unknown, a larger budget may show that the person was stranded
   sooner. A mistake is *sure* if one of its clicks is made from a state that can finish, and it then
   counts only such clicks. Otherwise it's reported as a *possible* mistake.
-- **A way to finish only has clicks that were explored.** It always leads to an ending, but if the
-  budget ran out, a larger one may show a quicker way. There's none from just before a possible
-  mistake, since that state is unknown. Each call looks outward from your state until it meets an
-  ending, which takes about 0.1 s for a million states, and then replays the route.
+- **A way to finish only has clicks that were explored.** It always leads to an ending, but if
+  `is_known_quickest` is false, a larger budget may show a quicker way. That's when explored clicks
+  lead from your state to one that the budget left open, in at least two fewer clicks than the way
+  has. There's no way from just before a possible mistake, since that state is unknown. Each call
+  looks outward from your state until it meets an ending, which takes about 0.1 s for a million
+  states, and then replays the route.
 - **Every state that's found stays in memory.** A million small ones take about 2 seconds and 300 MB
   in an optimized build. The budget counts the states that are tried, and each of those can find as
   many more as it has actions. Each different list of actions is kept too, so a million states
@@ -180,6 +182,8 @@ that's marked on its route.
   was found has one exactly when it isn't a trap.
 - A way to finish begins at the state that you gave and ends at an ending. No way from there to any
   ending, by the clicks that were explored, is quicker.
+- A way is said to be the quickest exactly when no open state is at least two explored clicks nearer
+  to your state than the way's ending is. So if nothing is unknown, every way is said to be.
 - A call for either report or for a way to finish always ends, and never panics.
 
 **For a form that behaves,** which means that it always gives the same answer to the same question,
@@ -190,8 +194,9 @@ didn't reach:
   doesn't check that anyone can get to that state.
 - `route_to` gives a shortest way from the start. No state that a finding counts can be reached in
   fewer clicks than the finding's route has.
-- A person really can take a way to finish. If nothing is unknown, there's no quicker one, and every
-  state that a person can get to and finish from has one.
+- A person really can take a way to finish. If it's said to be the quickest, there's no quicker one,
+  whatever the budget. If nothing is unknown, every state that a person can get to and finish from
+  has one.
 - A person can get to every state that was found. They really can finish from a `CanFinish` state,
   and really can't from a trap.
 - Nobody can finish after a mistake's route. If the mistake is sure, they could just before its last

@@ -161,6 +161,14 @@ pub spec fn Chart.has_click(self, from: State, click: Click) -> Bool {
   @states.position(from) is some(id) and id < @answers.size and @answers[id].has(click)
 }
 
+// The links lead from a state to an open one in fewer clicks than this.
+pub spec fn Chart.opens_before(self, from: Size, clicks: Int) -> Bool {
+  any open in @links.size..@states.size {
+    not @states.key_at(open).is_ending
+      and any fewer in 0..clicks { reaches_in(@links, from, open, fewer) }
+  }
+}
+
 // What was recorded for each explored state is what this logic says.
 pub spec fn Chart.matches(self, logic: Logic) -> Bool {
   every id, clicks in @answers { logic.has_clicks(@states.key_at(id), clicks) }

@@ -398,7 +398,7 @@ export fn Exploration.way_to_finish(self, state: State) -> Way? fails Diverged {
       logic.finishes_no_sooner(state, way.route.clicks.size)
     }
   } by {
-    if @is_complete() and result is some(way) and @chart.states.position(state) is some(id) {
+    if result is some(way) and way.is_known_quickest and @chart.states.position(state) is some(id) {
       @hides_no_quicker_way(logic, id, way.route.clicks.size)
     }
   }
@@ -406,9 +406,9 @@ export fn Exploration.way_to_finish(self, state: State) -> Way? fails Diverged {
   id = try @chart.states.position(state)
   if @verdicts[id] != :can_finish { return none }
 
-  route = Route { start: state, clicks: ways.quickest(@chart, id) }
-  routes.replay(route)
-  Way { route, is_known_quickest: true }
+  quickest = ways.quickest(@chart, id)
+  routes.replay(quickest.route)
+  quickest
 }
 
 // The states on one screen that have the same verdict.

@@ -22,7 +22,7 @@ type Walk {
   // How each was first reached, where `from` is a position in `ids`. Only the first has none.
   arrivals: List<Link?>,
   // How many clicks each is from the first.
-  depths: ProofOnly<List<Size>>,
+  depths: List<Size>,
 }
 
 // Each state but the first was reached by a link from an earlier one, which is one click nearer.
@@ -73,32 +73,23 @@ pub spec fn finishes_in(chart: Chart, from: Size, clicks: Int) -> Bool {
 // The links lead from the state to an open one in at least two fewer clicks than this. It takes a
 // click more to finish from there, so a way through it may be quicker.
 pub spec fn may_be_beaten(chart: Chart, from: Size, clicks: Int) -> Bool {
-  any open in chart.links.size..chart.states.size {
-    not chart.states.key_at(open).is_ending
-      and any fewer in 0..clicks - 1 { reaches_in(chart.links, from, open, fewer) }
-  }
+  chart.opens_before(from, clicks - 1)
 }
 
-// Returns the fewest clicks that lead to an ending from a state that can finish. Among equally few,
-// it takes the action that's listed first, at the first click where they differ.
-pub fn quickest(chart: Chart, from: Size) -> List<Click> {
+// Returns the way with the fewest clicks from a state that can finish. Among equally few, it takes
+// the action that's listed first, at the first click where they differ.
+pub fn quickest(chart: Chart, from: Size) -> Way {
   proved require from < chart.states.size
   proved require any clicks: Clicks { finishes_in(chart, from, clicks.count) }
+  spec route = result.route
   claim terminates
   claim never panics
-  claim if result.last() is some(last) {
-    last.state.is_ending
-  } else {
-    chart.states.key_at(from).is_ending
-  }
+  claim route.start == chart.states.key_at(from) and route.end().is_ending
+  claim every at, click in route.clicks { chart.has_click(route.state_after(at), click) }
+  claim every fewer in 0..route.clicks.size { not finishes_in(chart, from, fewer) }
+  claim result.is_known_quickest == not may_be_beaten(chart, from, route.clicks.size)
 
-  claim every at, click in result {
-    chart.has_click(if at == 0 { chart.states.key_at(from) } else { result[at - 1].state }, click)
-  }
-
-  claim every fewer in 0..result.size { not finishes_in(chart, from, fewer) }
-
-  var walk = Walk { ids: Set.of([from]), arrivals: [none], depths: proof_only([0]) }
+  var walk = Walk { ids: Set.of([from]), arrivals: [none], depths: [0] }
   var next: Size = 0
   while not chart.states.key_at(walk.ids.key_at(next)).is_ending {
     invariant walk.has_passed(chart, next) and walk.ids.key_at(0) == from
@@ -121,7 +112,78 @@ pub fn quickest(chart: Chart, from: Size) -> List<Click> {
     walk.ending_is_ahead(chart, next, 0, fewer)
   }
 
-  walk.clicks_to(chart, next)
+  Way {
+    route: Route { start: chart.states.key_at(from), clicks: walk.clicks_to(chart, next) },
+    is_known_quickest: not walk.has_near_open_state(chart, next),
+  }
+}
+
+// Returns whether an open state is at least two clicks nearer than the state at `end`.
+fn Walk.has_near_open_state(self, chart: Chart, end: Size) -> Bool {
+  proved require @has_passed(chart, end) and end < @ids.size
+  spec from = @ids.key_at(0)
+  claim terminates
+  claim result == may_be_beaten(chart, from, @depths[end])
+
+  prove every at in 0..end { reaches_in(chart.links, from, @ids.key_at(at), @depths[at]) } by {
+    @depth_is_real(chart, at, @ids.key_at(at), 0)
+  }
+
+  prove every open in chart.links.size..chart.states.size {
+    every fewer in 0..@depths[end] - 1 {
+      if reaches_in(chart.links, from, open, fewer) { @has_met(open, fewer) }
+    }
+  } by {
+    @misses_nothing_nearer(chart, end, 0, open, fewer)
+  }
+
+  any at in 0..end {
+    @ids.key_at(at) >= chart.links.size and @depths[at] + 2 <= @depths[end]
+  }
+}
+
+// The first state reaches whatever a later one does, by way of that state's arrivals.
+proof fn Walk.depth_is_real(self, chart: Chart, at: Size, to: Size, clicks: Int) {
+  require @follows(chart), at < @ids.size
+  claim if reaches_in(chart.links, @ids.key_at(at), to, clicks) {
+    reaches_in(chart.links, @ids.key_at(0), to, @depths[at] + clicks)
+  }
+
+  decreases at
+
+  if @arrivals[at] is some(arrival) { @depth_is_real(chart, arrival.from, to, clicks + 1) }
+}
+
+// The walk has met every state that's nearer than the one at the head of the line.
+proof fn Walk.misses_nothing_nearer(
+  self,
+  chart: Chart,
+  next: Size,
+  at: Size,
+  to: Size,
+  clicks: Int,
+) {
+  require @has_passed(chart, next), next < @ids.size, at < @ids.size
+
+  spec total = @depths[at] + clicks
+  claim if reaches_in(chart.links, @ids.key_at(at), to, clicks) and total < @depths[next] {
+    @has_met(to, total)
+  }
+
+  decreases max(clicks, 0)
+
+  id = @ids.key_at(at)
+  if clicks > 0 and at < next and id < chart.links.size {
+    prove every step in chart.links[id] {
+      if reaches_in(chart.links, step, to, clicks - 1) and total < @depths[next] {
+        @has_met(to, total)
+      }
+    } by {
+      if @ids.position(step) is some(later) {
+        @misses_nothing_nearer(chart, next, later, to, clicks - 1)
+      }
+    }
+  }
 }
 
 // A way to an ending has to go through a state that's still in line. So the line isn't empty, and
@@ -160,7 +222,7 @@ fn Walk.meet(edit self, from: Size, targets: [Size], chart: ProofOnly<Chart>) {
 
     if @ids.add(to) {
       @arrivals.push(Link { from, at })
-      @depths = proof_only(@depths + [@depths[from] + 1])
+      @depths.push(@depths[from] + 1)
     }
   }
 }

@@ -129,22 +129,30 @@ pub proof fn Chart.misses_no_way(self, logic: Logic, from: Size, target: State) 
   }
 }
 
-// If no state is open, a way through the form is a way along the links, click for click.
+// A way through the form is a way along the links, click for click, unless it leaves an open state.
 pub proof fn Chart.has_every_way(self, logic: Logic, from: Size, target: State, clicks: Int) {
-  require @matches(logic), from < @states.size, @links.size == @states.size
+  require @matches(logic), from < @states.size
+
+  spec has_way = @states.position(target) is some(to) and reaches_in(@links, from, to, clicks)
   claim if logic.leads_in(@states.key_at(from), target, clicks) {
-    @states.position(target) is some(to) and reaches_in(@links, from, to, clicks)
+    has_way or @opens_before(from, clicks)
   }
 
   decreases max(clicks, 0)
 
-  if clicks > 0 {
+  if clicks > 0 and from < @links.size {
     prove every at, click in @answers[from] {
-      if logic.leads_in(click.state, target, clicks - 1) {
-        @states.position(target) is some(to) and reaches_in(@links, from, to, clicks)
-      }
+      if logic.leads_in(click.state, target, clicks - 1) { has_way or @opens_before(from, clicks) }
     } by {
-      @has_every_way(logic, @links[from][at], target, clicks - 1)
+      next = @links[from][at]
+      @has_every_way(logic, next, target, clicks - 1)
+      prove every open in @links.size..@states.size {
+        every fewer in 0..clicks - 1 {
+          if reaches_in(@links, next, open, fewer) { reaches_in(@links, from, open, fewer + 1) }
+        }
+      }
     }
+  } else {
+    prove reaches_in(@links, from, from, 0)
   }
 }

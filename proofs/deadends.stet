@@ -37,9 +37,9 @@ pub proof fn Exploration.finds_what_is_reachable(self, logic: Logic, state: Stat
   }
 }
 
-// If no state is open, the whole form has no quicker way to an ending than the chart does.
+// If no open state is near, the whole form has no quicker way to an ending than the chart does.
 proof fn Exploration.hides_no_quicker_way(self, logic: Logic, id: Size, clicks: Int) {
-  require @is_of(logic), @is_complete(), id < @chart.states.size
+  require @is_of(logic), id < @chart.states.size, not ways.may_be_beaten(@chart, id, clicks)
   require every fewer in 0..clicks { not ways.finishes_in(@chart, id, fewer) }
 
   spec state = @chart.states.key_at(id)

@@ -1,7 +1,7 @@
 //! Forms with about a million states, to show that nothing recurses or takes quadratic time.
 use std::cell::Cell;
 
-use stet_deadends::{explore, stet::BoxError, Form, Outcome, State};
+use stet_deadends::{explore, replay, stet::BoxError, Form, Outcome, State};
 
 fn on(screen: &str, saved: Vec<u8>) -> State {
     State {
@@ -224,6 +224,33 @@ fn a_short_way_is_cheap_however_large_the_form() -> Result<(), BoxError> {
     for _ in 0..50_000 {
         let way = found.way_to_finish(&row(199_999), &form)?.unwrap();
         assert_eq!(way.route.clicks.len(), 2);
+    }
+    Ok(())
+}
+
+/// A line of rows that never ends, with a way to finish from the first.
+struct EndlessLedger;
+
+impl Form for EndlessLedger {
+    fn actions(&self, state: State) -> Result<Vec<String>, BoxError> {
+        let first = if state == row(1) { "send" } else { "back" };
+        Ok(vec![first.into(), "next".into()])
+    }
+
+    fn next(&self, state: State, action: String) -> Result<State, BoxError> {
+        Ledger { rows: u32::MAX }.next(state, action)
+    }
+}
+
+#[test]
+fn a_very_long_way_says_whether_it_is_known_to_be_the_quickest() -> Result<(), BoxError> {
+    // Only row 200,001 is open.
+    let found = explore(&row(1), 200_000, &EndlessLedger)?;
+    for (number, is_known_quickest) in [(100_001, true), (100_002, false)] {
+        let way = found.way_to_finish(&row(number), &EndlessLedger)?.unwrap();
+        assert_eq!(way.route.clicks.len(), number as usize);
+        assert_eq!(way.is_known_quickest, is_known_quickest);
+        replay(&way.route, &EndlessLedger)?;
     }
     Ok(())
 }
