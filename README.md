@@ -43,7 +43,16 @@ UTF-8. Here the first byte says that the document was dropped, and the second th
 won't ask for it again.
 
 ## Check your own form
-Add `stet_deadends = { path = "dist/rust" }` to your dependencies, and implement `Form`:
+First choose your sample actions, and bear in mind that **any ending counts as finishing.** Only you
+know which endings are proper.
+- **Leave actions that merely give up out of your samples,** such as `withdraw` or `cancel`. If one
+  leads to an ending, everyone who can click it can finish. With such a link on `payment`, the form
+  below would pass, though nobody who went back can ever pay.
+- **A way to finish may lead to an ending that the person doesn't want.** In the mended demo form, 8
+  of the 15 ways from states that aren't endings end on `not_eligible`, and following one can change
+  an applicant's true answer. So read a way's clicks and its ending before you pass it on.
+
+Then add `stet_deadends = { path = "dist/rust" }` to your dependencies, and implement `Form`:
 
 ```rust
 use stet_deadends::{explore, stet::BoxError, Cause, Form, Outcome, State};

@@ -162,6 +162,31 @@ test "the text shows which answer went stale"
     """
 }
 
+test "a form passes if people can give up, so the samples should leave that out" {
+  paying = ArrowForm([
+    "details continue payment",
+    "payment pay done",
+    "payment back details/expired",
+    "payment withdraw done/w",
+    "details/expired continue payment/expired",
+    "payment/expired pay payment/expired",
+    "payment/expired back details/expired",
+    "payment/expired withdraw done/w",
+  ])
+
+  with Form = paying {
+    found = deadends.explore(named("details"), 100)
+    expect found.report_by_mistake([], []).outcome == :passed
+    expect found.report([]).outcome == :passed
+  }
+
+  with Form = ArrowForm { arrows: paying.arrows.filter(arrow => arrow.action != "withdraw") } {
+    summary = deadends.explore(named("details"), 100).report_by_mistake([], [])
+    expect summary.outcome == :failed
+    expect outline(summary) == ["payment back: 1 sure, by continue back"]
+  }
+}
+
 test "an accepted mistake takes one line" with Form = two_ways_in() {
   expect "{report_on(accepted: [on("b", "quit"), on("a", "skip")])}" == """
     passed: found 4 states

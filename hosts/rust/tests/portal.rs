@@ -130,6 +130,20 @@ fn the_way_to_finish_shows_the_step_that_a_mistake_gets_refused() -> Result<(), 
 }
 
 #[test]
+fn a_way_to_finish_may_rule_an_applicant_out() -> Result<(), BoxError> {
+    let form = Portal::Mended;
+    let found = explore(&start(), 1_000, &form)?;
+    let mut endings = vec![];
+    for state in found.states_with(Verdict::CanFinish)? {
+        let mut route = found.way_to_finish(&state, &form)?.unwrap().route;
+        endings.extend(route.clicks.pop().map(|last| last.state.screen));
+    }
+    let ruled_out = endings.iter().filter(|screen| *screen == "not_eligible");
+    assert_eq!((ruled_out.count(), endings.len()), (8, 15));
+    Ok(())
+}
+
+#[test]
 fn accepted_mistakes_pass_until_they_are_mended() -> Result<(), BoxError> {
     let accepted = [on_home("rent"), on_home("own")];
     let report = |form: Portal| -> Result<_, BoxError> {
