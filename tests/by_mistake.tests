@@ -1,7 +1,7 @@
 // Reports by mistake on small forms, as a caller gets them.
 
 import ../deadends
-import ../form { Form }
+import ../form { Form, State }
 import ../helpers { ArrowForm, named }
 import ../mistakes { Cause, Mistake, MistakeReport }
 import ../routes { Diverged, Route }
@@ -251,5 +251,41 @@ test "a mistake at the start has no saved bytes to show" with Form = ArrowForm([
       start on a  (no way to finish from here on)
 
     Accepted but not found on a, by go
+    """
+}
+
+// After going back, every payment is refused and counted, so no budget is enough.
+type CountingForm {}
+
+CountingForm is Form {
+  fn actions(self, state: State) -> List<Text> {
+    if state.screen == "details" { ["continue"] } else { ["pay", "back"] }
+  }
+
+  fn next(self, state: State, action: Str) -> State {
+    if action == "continue" { return State { ..state, screen: "payment" } }
+    refused =
+      state.saved.to_int() else return named(if action == "pay" { "done" } else { "details/0" })
+    named(if action == "pay" { "payment/{refused + 1}" } else { "details/{refused}" })
+  }
+}
+
+test "the text says where the unknown states begin" with Form = CountingForm {} {
+  expect "{deadends.explore(named("details"), 100).report_by_mistake([], [])}" == """
+    inconclusive: found 104 states
+
+    Unknown: 101 states
+      start on details
+      1. continue -> payment
+      2. back -> details  (no known way to finish)
+    """
+}
+
+test "they may begin at the start" with Form = CountingForm {} {
+  expect "{deadends.explore(named("details"), 0).report_by_mistake([], [])}" == """
+    inconclusive: found 1 state
+
+    Unknown: 1 state
+      start on details  (no known way to finish)
     """
 }
