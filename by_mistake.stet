@@ -58,6 +58,21 @@ export fn Exploration.report_by_mistake(self, screens: [Text], accepted: [Cause]
 
   claim if succeeds { (result.unknown_count == 0) == @is_complete() }
 
+  // An author who's told that something is unknown is also told where it begins.
+  claim if succeeds {
+    (result.unknown_route is not none) == @verdicts.has(:unknown)
+  }
+
+  claim if succeeds and result.unknown_route is some(route) {
+    @leads_to_first_unknown(route) and routes.replay(route) returned _
+  }
+
+  claim every logic: Logic {
+    if succeeds and @is_of(logic) and result.unknown_route is some(route) {
+      route.is_real(logic) and @has_no_nearer_unknown(logic, route.clicks.size)
+    }
+  }
+
   // No trap goes unmentioned.
   claim if succeeds { (result.mistakes.size > 0) == @verdicts.has(:trap) }
 
@@ -106,7 +121,23 @@ export fn Exploration.report_by_mistake(self, screens: [Text], accepted: [Cause]
     mistakes,
     accepted_not_found,
     unknown_count,
+    unknown_route: none,
     unreached_screens,
+  }
+}
+
+// The route is a shortest one to an unknown state, and no other is fewer clicks from the start.
+spec fn Exploration.leads_to_first_unknown(self, route: Route) -> Bool {
+  (any id in 0..@verdicts.size { @verdicts[id] == :unknown and @is_shortest_to(route, id) })
+    and every id in 0..@verdicts.size {
+      if @verdicts[id] == :unknown { route.clicks.size <= @chart.depths[id] }
+    }
+}
+
+// The whole form has no way to an unknown state that has fewer clicks than this.
+spec fn Exploration.has_no_nearer_unknown(self, logic: Logic, clicks: Int) -> Bool {
+  every id, state in @chart.states.keys() {
+    if @verdicts[id] == :unknown { logic.takes_at_least(@start(), state, clicks) }
   }
 }
 

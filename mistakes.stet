@@ -59,6 +59,9 @@ pub data MistakeReport {
   accepted_not_found: List<Cause>,
   // How many states are unknown. It's 0 exactly when every reachable state was explored.
   unknown_count: Size,
+  // The shortest route to the nearest unknown state, or none if nothing is unknown. It's a place to
+  // start looking, and isn't a mistake.
+  unknown_route: Route?,
   // The listed screens that no state was on. If any state is unknown, a larger budget may reach
   // them.
   unreached_screens: List<Text>,

@@ -15,6 +15,7 @@ fn clean() -> MistakeReport {
     mistakes: [],
     accepted_not_found: [],
     unknown_count: 0,
+    unknown_route: none,
     unreached_screens: [],
   }
 }

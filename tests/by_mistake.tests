@@ -289,3 +289,10 @@ test "they may begin at the start" with Form = CountingForm {} {
       start on details  (no known way to finish)
     """
 }
+
+test "there's no report if the route to an unknown state doesn't replay"
+    with Form = CountingForm {} {
+  found = deadends.explore(named("details"), 100)
+  Form.next.answer_next(named("maintenance"))
+  expect found.report_by_mistake([], []) fails Diverged { at: 0, .. }
+}

@@ -79,6 +79,12 @@ fn best_routes(arrows: [Arrow], start: State) -> Map<State, (Int, List<Int>)> {
   best
 }
 
+// Makes a route of the arrows at some positions.
+fn route_by(arrows: [Arrow], start: State, positions: [Int]) -> Route {
+  clicks = positions.map(at => Click { action: arrows[at].action, state: named(arrows[at].to) })
+  Route { start, clicks }
+}
+
 fn actions_of(route: Route) -> List<Text> { route.clicks.map(click => click.action) }
 
 test "the library agrees with the model on many forms" { compare_with_model(each(0..1000)) }
@@ -236,14 +242,13 @@ fn plain_mistakes(
     is_sure = clicks.any(click => click.is_sure)
     counted = clicks.filter(click => click.is_sure == is_sure)
     best = counted.map(click => click.route).min() else panic("a mistake counts a click")
-    steps = best.1.map(at => Click { action: arrows[at].action, state: named(arrows[at].to) })
     mistake = Mistake {
       screen: cause.screen,
       action: cause.action,
       is_sure,
       is_accepted: accepted.has(cause),
       state_count: Set.of(counted.map(click => click.from)).size,
-      route: Route { start, clicks: steps },
+      route: route_by(arrows, start, best.1),
     }
 
     ranked.push((best, mistake))
@@ -261,7 +266,9 @@ fn plain_report(
 ) -> MistakeReport {
   seen = distances(arrows, start, state => explored.has(state)).keys()
   mistakes = plain_mistakes(arrows, explored, start, accepted)
-  unknown_count = seen.count(state => plain_verdict(arrows, explored, state) == :unknown)
+  unknown = seen.filter(state => plain_verdict(arrows, explored, state) == :unknown)
+  best = best_routes(arrows, start)
+  to_nearest = unknown.map(state => best[state]).min()
   unreached_screens = listed.filter(name => seen.all(state => state.screen != name))
   var accepted_not_found = List<Cause>()
   for entry in accepted {
@@ -275,7 +282,7 @@ fn plain_report(
   MistakeReport {
     outcome: if mistakes.any(mistake => not mistake.is_accepted) {
       :failed
-    } else if unknown_count > 0 {
+    } else if unknown.size > 0 {
       :inconclusive
     } else if unreached_screens.size > 0 or accepted_not_found.size > 0 {
       :failed
@@ -285,7 +292,8 @@ fn plain_report(
     state_count: seen.size,
     mistakes,
     accepted_not_found,
-    unknown_count,
+    unknown_count: unknown.size,
+    unknown_route: to_nearest.map(route => route_by(arrows, start, route.1)),
     unreached_screens,
   }
 }
@@ -342,13 +350,13 @@ fn compare_mistakes(seed: Int) {
 fn plain_way(arrows: [Arrow], explored: [State], state: State) -> Way? {
   known = arrows.filter(arrow => explored.has(named(arrow.from)))
   (_, positions) = try best_routes(known, state)
-    .filter_map((end, route) => if end.is_ending { route } else { none })
+    .filter_map((end, best) => if end.is_ending { best } else { none })
     .min()
-  clicks = positions.map(at => Click { action: known[at].action, state: named(known[at].to) })
+  route = route_by(known, state, positions)
   is_in_doubt = distances(arrows, state, each => explored.has(each)).any(
-    (other, away) => not other.is_ending and not explored.has(other) and clicks.size - away >= 2
+    (other, away) => not other.is_ending and not explored.has(other) and positions.size - away >= 2
   )
-  Way { route: Route { start: state, clicks }, is_known_quickest: not is_in_doubt }
+  Way { route, is_known_quickest: not is_in_doubt }
 }
 
 test "ways to finish agree with the model on many forms" { compare_ways(each(0..1000)) }
