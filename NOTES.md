@@ -31,6 +31,8 @@ None.
 13. **Asking for a way to finish changes no verdict and neither report.**
 14. **If a way to finish is said to be the quickest, the whole form has no quicker one,** whatever
     the budget. If nothing is unknown, every way is said to be.
+15. **The report by mistake has a route to an unknown state exactly when there is one.** It replays
+    exactly, and no unknown state is nearer the start.
 
 ## Other rules
 - Two states are the same only if their screens, saved bytes and ending flags are all equal.
@@ -50,9 +52,11 @@ None.
 - Accepted entries that match nothing are in the caller's order, once each.
 - An accepted mistake's route isn't printed, but it's in the data, and is replayed like any other.
 - The report by mistake prints the mistakes that aren't accepted, the accepted ones, the entries that
-  match nothing, the number of unknown states and the unreached screens, in that order.
+  match nothing, the number of unknown states, the route to the nearest of them and the unreached
+  screens, in that order.
 - The saved bytes before and after a mistake's last click are each printed as a name would be if
   they're valid UTF-8, and otherwise in hex.
 - On a form with a few mistakes, the report by mistake takes about as long as the search at most,
-  however many screens lie beyond them. But each mistake has a whole route of its own, which is
-  replayed in full, so very long ones may take longer than the search.
+  however many screens lie beyond them. But each mistake has a whole route of its own, and so does
+  the nearest unknown state. Each is replayed in full, so very long ones may take longer than the
+  search.

@@ -107,7 +107,7 @@ fn main() -> Result<(), BoxError> {
 | Call | What it does |
 |-|-|
 | `explore(&start, budget, &form)` | Tries the actions of at most `budget` states, and returns an `Exploration`. |
-| `.report_by_mistake(&screens, &accepted, &form)` | Gives the mistakes, each with the number of states that it's made from and the shortest route that ends with it. It also has the accepted entries that match nothing, the number of unknown states, and the listed screens that weren't reached. |
+| `.report_by_mistake(&screens, &accepted, &form)` | Gives the mistakes, each with the number of states that it's made from and the shortest route that ends with it. It also has the accepted entries that match nothing, the number of unknown states, the shortest route to the nearest of those (`unknown_route`), and the listed screens that weren't reached. |
 | `.report(&screens, &form)` | Gives the traps and the unknown states by screen, with a shortest route to each screen's nearest, and the listed screens that weren't reached. Its outcome is `Passed`, `Failed` or, if the budget ran out with no trap found, `Inconclusive`. |
 | `.verdict_of(&state)`, `.states_with(verdict)` | Look up single states. |
 | `.route_to(&state, &form)` | Gives a shortest route to any state that was found. |
@@ -132,10 +132,14 @@ Things to know:
   of its accepted mistakes.
 - **Only your sample actions are tried.** If the way out of a state needs an answer that you didn't
   list, the state is reported as a trap.
-- **If the budget ran out, the marked click may be too late.** There's no way to finish after it.
-  But if the state before it is unknown, a larger budget may show that the person was stranded
-  sooner. A mistake is *sure* if one of its clicks is made from a state that can finish, and it then
-  counts only such clicks. Otherwise it's reported as a *possible* mistake.
+- **If the report is inconclusive, start with the route under `Unknown`.** Its last step is marked
+  `(no known way to finish)`. That isn't a mistake, can't be accepted and changes no outcome, and a
+  larger budget may find a way on. But if the form counts something, such as refused payments, its
+  states never repeat and no budget is enough, though that click may really strand a person.
+- **If the budget ran out, a mistake's marked click may be too late.** There's no way to finish
+  after it. But if the state before it is unknown, a larger budget may show that the person was
+  stranded sooner. A mistake is *sure* if one of its clicks is made from a state that can finish,
+  and it then counts only such clicks. Otherwise it's reported as a *possible* mistake.
 - **A way to finish only has clicks that were explored.** It always leads to an ending, but if
   `is_known_quickest` is false, a larger budget may show a quicker way. That's when explored clicks
   lead from your state to one that the budget left open, in at least two fewer clicks than the way
@@ -187,6 +191,8 @@ that's marked on its route.
 - The report by mistake lists exactly the accepted entries that match no mistake. It has the right
   number of unknown states, and its outcome follows the four rules above. With nothing accepted,
   both reports have the same outcome.
+- It has a route to an unknown state exactly when there is one. That's a shortest route, and no
+  unknown state is nearer the start.
 - A state has a way to finish exactly when it's `CanFinish`. So if nothing is unknown, a state that
   was found has one exactly when it isn't a trap.
 - A way to finish begins at the state that you gave and ends at an ending. No way from there to any
@@ -202,7 +208,7 @@ didn't reach:
 - `replay` accepts a route of your own exactly when a person in its first state could take it. It
   doesn't check that anyone can get to that state.
 - `route_to` gives a shortest way from the start. No state that a finding counts can be reached in
-  fewer clicks than the finding's route has.
+  fewer clicks than the finding's route has, and no unknown state in fewer than `unknown_route` has.
 - A person really can take a way to finish. If it's said to be the quickest, there's no quicker one,
   whatever the budget. If nothing is unknown, every state that a person can get to and finish from
   has one.
@@ -234,9 +240,10 @@ form changes, search again: an old search can still pass, miss a quicker way, or
 way to finish.
 
 **Only tested:**
-- Which of several equally short routes or ways to finish is given, the order of findings and of
-  mistakes whose routes are equally short, and the order of `states_with`, of unreached screens and
-  of entries that match nothing. These are compared with a plain model on a thousand random forms.
+- Which of several equally short routes or ways to finish is given, which of several equally near
+  unknown states gets the route, the order of findings and of mistakes whose routes are equally
+  short, and the order of `states_with`, of unreached screens and of entries that match nothing.
+  These are compared with a plain model on a thousand random forms.
 - That `states_with` lists a state once, and that an unreached screen or an entry that matches
   nothing is reported once if you list it twice.
 - What a `Diverged` says about the click that went differently, and the reports' text. A thousand

@@ -121,7 +121,7 @@ export fn Exploration.report_by_mistake(self, screens: [Text], accepted: [Cause]
     mistakes,
     accepted_not_found,
     unknown_count,
-    unknown_route: none,
+    unknown_route: @route_to_unknown(),
     unreached_screens,
   }
 }
@@ -139,6 +139,32 @@ spec fn Exploration.has_no_nearer_unknown(self, logic: Logic, clicks: Int) -> Bo
   every id, state in @chart.states.keys() {
     if @verdicts[id] == :unknown { logic.takes_at_least(@start(), state, clicks) }
   }
+}
+
+fn Exploration.route_to_unknown(self) -> Route? {
+  claim every logic: Logic {
+    if @is_of(logic) and form_follows(logic) { succeeds }
+  }
+
+  claim if succeeds { (result is not none) == @verdicts.has(:unknown) }
+  claim if succeeds and result is some(route) {
+    @leads_to_first_unknown(route) and routes.replay(route) returned _
+  }
+
+  claim every logic: Logic {
+    if succeeds and @is_of(logic) and result is some(route) {
+      route.is_real(logic) and @has_no_nearer_unknown(logic, route.clicks.size)
+    }
+  } by {
+    prove every id in 0..@verdicts.size {
+      logic.takes_at_least(@start(), @chart.states.key_at(id), @chart.depths[id])
+    } by {
+      @chart.depth_is_least(logic, id)
+    }
+  }
+
+  // Ids are in the order of their routes, so the first is the nearest, and wins a tie.
+  @replayed_route(try @verdicts.find(:unknown))
 }
 
 // The search saw this click lead from a state that isn't a trap into one that is.

@@ -90,6 +90,10 @@ MistakeReport is Shown {
     if not accepted.is_empty() { lines.append([""] + accepted) }
     if not not_found.is_empty() { lines.append([""] + not_found) }
     if @unknown_count > 0 { lines.extend(["", "Unknown: {states(@unknown_count)}"]) }
+    if @unknown_route is some(route) {
+      lines.append(report.route_lines(route, route.clicks.size, "no known way to finish"))
+    }
+
     lines.append(report.unreached_lines(@unreached_screens, @unknown_count == 0))
     lines.join("\n")
   }

@@ -40,6 +40,7 @@ test "names are quoted and numbers written as in the report by screen" {
     mistakes: [mistake, Mistake { ..mistake, action: "", is_accepted: true }],
     accepted_not_found: [Cause { screen: "", action: "a, by b" }],
     unknown_count: 10_000,
+    unknown_route: mistake.route,
   }
 
   expect "{summary}".lines() == [
@@ -56,6 +57,8 @@ test "names are quoted and numbers written as in the report by screen" {
     `Accepted but not found on "", by "a, by b"`,
     "",
     "Unknown: 10,000 states",
+    `  start on "x, y"`,
+    `  1. "enter\n" -> b  (no known way to finish)`,
   ]
 }
 

@@ -227,6 +227,8 @@ test "the text says when a mistake is only possible" with Form = long_way_down()
       saved after: ""
 
     Unknown: 2 states
+      start on a
+      1. left -> b  (no known way to finish)
     """
 
   expect "{report_on(3, ["d"], [on("a", "left"), on("b", "drop"), on("c", "on")])}" == """
@@ -238,6 +240,8 @@ test "the text says when a mistake is only possible" with Form = long_way_down()
     Accepted but not found on c, by on
 
     Unknown: 2 states
+      start on a
+      1. left -> b  (no known way to finish)
 
     Not reached within the budget: d
     """

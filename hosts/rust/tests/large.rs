@@ -96,12 +96,10 @@ impl Form for Rows {
 fn a_trap_a_million_clicks_deep_needs_the_whole_budget() -> Result<(), BoxError> {
     let form = Rows { limit: 1_000_000 };
     let start = on("rows", vec![0; 4]);
-    assert_eq!(
-        explore(&start, 1_000_000, &form)?
-            .report(&[], &form)?
-            .outcome,
-        Outcome::Inconclusive
-    );
+    let short = explore(&start, 1_000_000, &form)?;
+    assert_eq!(short.report(&[], &form)?.outcome, Outcome::Inconclusive);
+    let unknown_route = short.report_by_mistake(&[], &[], &form)?.unknown_route;
+    assert_eq!(unknown_route.unwrap().clicks.len(), 1_000_000);
 
     let found = explore(&start, 1_000_001, &form)?;
     let report = found.report(&[], &form)?;
@@ -160,15 +158,19 @@ Mistake on a, by add (1 state):
 }
 
 #[test]
-fn unknown_states_get_no_routes() -> Result<(), BoxError> {
+fn only_the_nearest_unknown_state_gets_a_route() -> Result<(), BoxError> {
     let form = Chain::default();
     let found = explore(&on("a", vec![]), 10_000, &form)?;
     form.calls.set(0);
     assert_eq!(
         found.report_by_mistake(&[], &[], &form)?.to_string(),
-        "inconclusive: found 10,002 states\n\nUnknown: 10,000 states"
+        "inconclusive: found 10,002 states
+
+Unknown: 10,000 states
+  start on a
+  1. add -> row1  (no known way to finish)"
     );
-    assert_eq!(form.calls.get(), 0);
+    assert_eq!(form.calls.get(), 2);
     Ok(())
 }
 
