@@ -300,3 +300,20 @@ test "there's no report if the route to an unknown state doesn't replay"
   Form.next.answer_next(named("maintenance"))
   expect found.report_by_mistake([], []) fails Diverged { at: 0, .. }
 }
+
+test "an accepted mistake doesn't look mended when the budget ran out"
+    with Form = ArrowForm(["a go b", "a send done", "b drop stuck", "b send done"]) {
+  expect "{report_on(1, accepted: [on("b", "drop")])}" == """
+    inconclusive: found 3 states
+
+    Accepted but not found within the budget: on b, by drop
+
+    Unknown: 1 state
+      start on a
+      1. go -> b  (no known way to finish)
+    """
+
+  summary = report_on(100, accepted: [on("b", "drop"), on("a", "go")])
+  expect summary.outcome == :failed and summary.unknown_route is none
+  expect "{summary}".lines().last() == "Accepted but not found on a, by go"
+}
