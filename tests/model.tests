@@ -343,6 +343,33 @@ fn compare_mistakes(seed: Int) {
     lenient = found.report_by_mistake(listed, accepted)
     expect lenient == plain_report(arrows, explored, start, listed, accepted)
     expect lenient.outcome != :passed or not strands_without(arrows, start, accepted)
+    check_what_is_missing(lenient, arrows, start)
+  }
+}
+
+// An author deletes what the text says is missing. So each such line has to mention the budget if
+// anything is unknown, and otherwise be true of the whole form.
+fn check_what_is_missing(summary: MistakeReport, arrows: [Arrow], start: State) {
+  lines = "{summary}".lines()
+  every_state = distances(arrows, start, _ => true).keys()
+  for entry in summary.accepted_not_found {
+    place = "on {entry.screen}, by {entry.action}"
+    if lines.has("Accepted but not found {place}") {
+      expect plain_strandings(arrows, every_state, start).all(click => click.cause != entry)
+    }
+
+    expect lines.has("Accepted but not found {place}") == (summary.unknown_count == 0)
+    expect lines.has("Accepted but not found within the budget: {place}")
+      == (summary.unknown_count > 0)
+  }
+
+  if summary.unreached_screens.is_empty() { return }
+  listed = summary.unreached_screens.join(", ")
+  if summary.unknown_count > 0 {
+    expect lines.last() == "Not reached within the budget: {listed}"
+  } else {
+    expect lines.last() == "Never reached: {listed}"
+    expect every_state.all(state => not summary.unreached_screens.has(state.screen))
   }
 }
 
