@@ -124,6 +124,8 @@ Things to know:
 - **An accepted entry also accepts any later fault behind the same screen and action.** It matches
   by those two names alone, whichever states the click is made from and wherever it leads. Accepting
   changes no verdict, so people are still stranded there.
+- **Keep an entry that's `Accepted but not found within the budget`.** The line reads that way
+  whenever a state is unknown, since the search may just not have got as far as its mistake.
 - **If the start is a trap,** that's the only mistake. Its `action` is `None`, and it can't be
   accepted.
 - **A state has to hold all that decides what happens next,** and nothing that changes by itself,

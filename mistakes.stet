@@ -85,8 +85,8 @@ MistakeReport is Shown {
       }
     }
 
-    not_found =
-      @accepted_not_found.map(entry => "Accepted but not found {place(entry.screen, entry.action)}")
+    is_complete = @unknown_count == 0
+    not_found = @accepted_not_found.map(entry => not_found_line(entry, is_complete))
     if not accepted.is_empty() { lines.append([""] + accepted) }
     if not not_found.is_empty() { lines.append([""] + not_found) }
     if @unknown_count > 0 { lines.extend(["", "Unknown: {states(@unknown_count)}"]) }
@@ -94,7 +94,7 @@ MistakeReport is Shown {
       lines.append(report.route_lines(route, route.clicks.size, "no known way to finish"))
     }
 
-    lines.append(report.unreached_lines(@unreached_screens, @unknown_count == 0))
+    lines.append(report.unreached_lines(@unreached_screens, is_complete))
     lines.join("\n")
   }
 }
@@ -107,6 +107,11 @@ table title(is_accepted: Bool, is_sure: Bool) -> Str {
 }
 
 fn place(screen: Str, action: Str) -> Text { "on {shown(screen)}, by {shown(action)}" }
+
+fn not_found_line(entry: Cause, is_complete: Bool) -> Text {
+  caveat = if is_complete { "" } else { " within the budget:" }
+  "Accepted but not found{caveat} {place(entry.screen, entry.action)}"
+}
 
 fn Mistake.heading(self) -> Text {
   action = @action else return "Mistake at the start"

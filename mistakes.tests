@@ -54,7 +54,7 @@ test "names are quoted and numbers written as in the report by screen" {
     "",
     `Accepted mistake on "x, y", by "" (1,200 states)`,
     "",
-    `Accepted but not found on "", by "a, by b"`,
+    `Accepted but not found within the budget: on "", by "a, by b"`,
     "",
     "Unknown: 10,000 states",
     `  start on "x, y"`,

@@ -236,8 +236,8 @@ test "the text says when a mistake is only possible" with Form = long_way_down()
 
     Accepted possible mistake on b, by drop (1 state)
 
-    Accepted but not found on a, by left
-    Accepted but not found on c, by on
+    Accepted but not found within the budget: on a, by left
+    Accepted but not found within the budget: on c, by on
 
     Unknown: 2 states
       start on a
