@@ -317,3 +317,23 @@ test "an accepted mistake doesn't look mended when the budget ran out"
   expect summary.outcome == :failed and summary.unknown_route is none
   expect "{summary}".lines().last() == "Accepted but not found on a, by go"
 }
+
+test "saved text that differs by an invisible character prints differently" {
+  (saved, printed) =
+    each(("yes\u{fe0f}", `"yes\u{fe0f}"`), ("\u{3164}", `"\u{3164}"`), ("e\u{301}", "e\u{301}"))
+
+  with Form = ArrowForm(["a/yes send done", "a/yes edit stuck/{saved}"]) {
+    lines = "{deadends.explore(named("a/yes"), 100).report_by_mistake([], [])}".lines()
+    expect lines.last_items(2) == ["  saved before: yes", "  saved after: {printed}"]
+  }
+}
+
+test "both reports escape an invisible character in an action or a screen"
+    with Form = ArrowForm(["a/yes send done", "a/yes edit\u{e0100} stuck\u{34f}"]) {
+  found = deadends.explore(named("a/yes"), 100)
+  step = `  1. "edit\u{e0100}" -> "stuck\u{34f}"  (no way to finish from here on)`
+  expect "{found.report([])}".lines().has(step)
+
+  lines = "{found.report_by_mistake([], [])}".lines()
+  expect lines.has(`Mistake on a, by "edit\u{e0100}" (1 state):`) and lines.has(step)
+}

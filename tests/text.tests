@@ -21,6 +21,8 @@ const pieces: List<Text> = [
   "\u{a0}",
   "\u{2028}",
   "\u{202e}",
+  "\u{3164}",
+  "\u{fe0f}",
   "\"",
   "\\",
   "n",
@@ -124,7 +126,9 @@ fn Reader.read_findings(edit self, heading: Str, warning: Str) -> List<Finding> 
 }
 
 fn is_all_visible(text: Str) -> Bool {
-  text.char_list().all(char => char == '\n' or unicode.is_printable(char))
+  text.char_list().all(
+    char => char == '\n' or (unicode.is_printable(char) and not unicode.is_default_ignorable(char))
+  )
 }
 
 test "many reports read back as they were" { read_back(each(0..1000)) }
