@@ -157,9 +157,12 @@ Things to know:
   as `row/1`, `row/2` and so on makes a report of 2.5 GB, and twice as many take four times that.
   The report by mistake has one route for each mistake, however many screens lie beyond it. A route
   of a million clicks takes about a second and 300 MB.
-- The printed report puts a screen or an action in quotes, with Rust's escapes, if it could be
-  misread: when it's empty, has a character that isn't printable, such as a line break, or has stray
-  spaces or the report's own punctuation.
+- The printed reports put a screen, an action or saved text in quotes, with Rust's escapes, if it
+  could be misread: when it's empty, has a character that can't be seen, or has stray spaces or the
+  report's own punctuation. That covers a line break, and every character that Unicode calls default
+  ignorable, such as a zero-width space or U+FE0F. Accents and other marks that can be seen stay as
+  they are. **Characters that merely look alike aren't told apart,** such as a Latin and a Cyrillic
+  `a`, or `é` as one character and as two.
 - An error from your `Form` ends the call, and comes back as the `cause` of a `CallError`.
 
 ## What's proved
@@ -251,6 +254,8 @@ way to finish.
 - What a `Diverged` says about the click that went differently, and the reports' text. A thousand
   random reports by screen with awkward names are printed and read back, down to the marked click.
   The report by mistake prints its routes with the same code, and the rest is tested by examples.
+  Its lines about what wasn't found are also checked on the random forms, and every default
+  ignorable character is tried in a name.
 - Calls from Rust, which test/hosts.sh runs: errors from the form, threads that share an
   `Exploration`, forms of a million states, a way to finish of 199,999 clicks, and that the report
   by mistake asks the form nothing about the 100,000 screens beyond a mistake. Times and memory were
