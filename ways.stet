@@ -22,7 +22,7 @@ type Walk {
   // How each was first reached, where `from` is a position in `ids`. Only the first has none.
   arrivals: List<Link?>,
   // How many clicks each is from the first.
-  depths: List<Size>,
+  depths: ProofOnly<List<Size>>,
 }
 
 // Each state but the first was reached by a link from an earlier one, which is one click nearer.
@@ -89,7 +89,7 @@ pub fn quickest(chart: Chart, from: Size) -> Way {
   claim every fewer in 0..route.clicks.size { not finishes_in(chart, from, fewer) }
   claim result.is_known_quickest == not may_be_beaten(chart, from, route.clicks.size)
 
-  var walk = Walk { ids: Set.of([from]), arrivals: [none], depths: [0] }
+  var walk = Walk { ids: Set.of([from]), arrivals: [none], depths: proof_only([0]) }
   var next: Size = 0
   while not chart.states.key_at(walk.ids.key_at(next)).is_ending {
     invariant walk.has_passed(chart, next) and walk.ids.key_at(0) == from
@@ -137,9 +137,34 @@ fn Walk.has_near_open_state(self, chart: Chart, end: Size) -> Bool {
     @misses_nothing_nearer(chart, end, 0, open, fewer)
   }
 
-  any at in 0..end {
-    @ids.key_at(at) >= chart.links.size and @depths[at] + 2 <= @depths[end]
+  // The first that the walk passed is the nearest.
+  for at in 0..end {
+    invariant every done in 0..at { @ids.key_at(done) < chart.links.size }
+
+    if @ids.key_at(at) >= chart.links.size {
+      return @depth_of(at, proof_only(chart)) + 2 <= @depth_of(end, proof_only(chart))
+    }
   }
+
+  false
+}
+
+// Counts the clicks to one position, since keeping every depth would slow a long walk.
+fn Walk.depth_of(self, end: Size, chart: ProofOnly<Chart>) -> Size {
+  proved require @follows(chart) and end < @ids.size
+  claim terminates
+  claim result == @depths[end]
+
+  var clicks: Size = 0, at = end
+  while @arrivals[at] is some(arrival) {
+    invariant at < @ids.size and clicks + @depths[at] == @depths[end]
+    decreases at
+
+    clicks += 1
+    at = arrival.from
+  }
+
+  clicks
 }
 
 // The first state reaches whatever a later one does, by way of that state's arrivals.
@@ -222,7 +247,7 @@ fn Walk.meet(edit self, from: Size, targets: [Size], chart: ProofOnly<Chart>) {
 
     if @ids.add(to) {
       @arrivals.push(Link { from, at })
-      @depths.push(@depths[from] + 1)
+      @depths = proof_only(@depths + [@depths[from] + 1])
     }
   }
 }
