@@ -155,8 +155,8 @@ Things to know:
 - **Keep numbers and answers out of a screen's name,** and put them in `saved`. In the report by
   screen, each screen with a problem gets a whole route of its own, so a chain of 4,000 screens such
   as `row/1`, `row/2` and so on makes a report of 2.5 GB, and twice as many take four times that.
-  The report by mistake has one route for each mistake, however many screens lie beyond it. A route
-  of a million clicks takes about a second and 300 MB.
+  The report by mistake has one route for each mistake, however many screens lie beyond it, and one
+  to the nearest unknown state. A route of a million clicks takes about a second and 300 MB.
 - The printed reports put a screen, an action or saved text in quotes, with Rust's escapes, if it
   could be misread: when it's empty, has a character that can't be seen, or has stray spaces or the
   report's own punctuation. That covers a line break, and every character that Unicode calls default
@@ -196,14 +196,15 @@ that's marked on its route.
 - The report by mistake lists exactly the accepted entries that match no mistake. It has the right
   number of unknown states, and its outcome follows the four rules above. With nothing accepted,
   both reports have the same outcome.
-- It has a route to an unknown state exactly when there is one. That's a shortest route, and no
-  unknown state is nearer the start.
+- The report by mistake has a route to an unknown state exactly when there is one. That's a shortest
+  route, and no unknown state is nearer the start.
 - A state has a way to finish exactly when it's `CanFinish`. So if nothing is unknown, a state that
   was found has one exactly when it isn't a trap.
 - A way to finish begins at the state that you gave and ends at an ending. No way from there to any
   ending, by the clicks that were explored, is quicker.
-- A way is said to be the quickest exactly when no open state is at least two explored clicks nearer
-  to your state than the way's ending is. So if nothing is unknown, every way is said to be.
+- A way is said to be the quickest unless explored clicks lead from your state to an open one in at
+  least two fewer clicks than the way has, and then it never is. So if nothing is unknown, every way
+  is said to be.
 - A call for either report or for a way to finish always ends, and never panics.
 
 **For a form that behaves,** which means that it always gives the same answer to the same question,

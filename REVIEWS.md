@@ -1,5 +1,8 @@
 # Reviews
 
+The owner has settled questions 1 to 13 below. The ticket "Five answers that mislead" dealt with 3
+and 6 to 10. For the rest, the answers and their times stay as they are.
+
 ## 2027-01-07, of d1ee016
 **No bug found.**
 
