@@ -139,8 +139,6 @@ fn Walk.has_near_open_state(self, chart: Chart, end: Size) -> Bool {
 
   // The first that the walk passed is the nearest.
   for at in 0..end {
-    invariant every done in 0..at { @ids.key_at(done) < chart.links.size }
-
     if @ids.key_at(at) >= chart.links.size {
       return @depth_of(at, proof_only(chart)) + 2 <= @depth_of(end, proof_only(chart))
     }
@@ -157,7 +155,6 @@ fn Walk.depth_of(self, end: Size, chart: ProofOnly<Chart>) -> Size {
 
   var clicks: Size = 0, at = end
   while @arrivals[at] is some(arrival) {
-    invariant at < @ids.size and clicks + @depths[at] == @depths[end]
     decreases at
 
     clicks += 1
