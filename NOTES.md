@@ -1,61 +1,51 @@
 # Notes
 
-## Open questions
-None.
-
 ## Rules that must always hold
-1. **No false alarm.** A state is called a trap only when everything reachable from it has been
-   explored, and none of it is an ending.
-2. **No missed trap.** Every such state is called a trap. A state is only said to be able to finish
-   if some clicks really lead from it to an ending.
-3. **Running out of budget is never passed off as an answer.** A state that the budget left open is
-   unknown, and so is one that leads to an open state and to no known ending.
-4. **Every reported sequence replays exactly,** click by click and state by state.
-5. **Every reported sequence is a shortest one.** A mistake's is the shortest that ends with one of
-   its counted clicks, even if another mistake leads to the same trap sooner. A way to finish is the
-   shortest to any ending by the clicks that were explored, and says whether it's known to be the
-   quickest in the whole form.
-6. **A screen is reported as unreached exactly when** the caller listed it and no state that was
-   found is on it.
-7. **The form is never asked about an ending.**
-8. **No missed mistake.** Every explored way from the start into a trap enters it by the screen and
+1. **No false alarm, and no missed trap.** A state is called a trap exactly when everything
+   reachable from it has been explored, and none of it is an ending. It's only said to be able to
+   finish if some clicks really lead from it to an ending.
+2. **Running out of budget is never passed off as an answer.** A state that the budget left open is
+   unknown, and so is one that leads to an open state and to no known ending. The report by mistake
+   has a route to an unknown state exactly when there is one.
+3. **Every route that's given replays exactly,** click by click and state by state.
+4. **Every route that's given is a shortest one.**
+   - A mistake's is the shortest that ends with one of its counted clicks, even if another mistake
+     leads to the same trap sooner.
+   - The route to an unknown state goes to a nearest one.
+   - A way to finish is the shortest to any ending by the clicks that were explored, and says
+     whether it's known to be the quickest. If it says so, the whole form has no quicker one,
+     whatever the budget. If nothing is unknown, every way says so.
+5. **A state has a way to finish exactly when its verdict is that it can finish.** The way begins at
+   that state and ends at an ending. Asking for it changes no verdict and neither report.
+6. **No missed mistake.** Every explored way from the start into a trap enters it by the screen and
    action of a reported mistake. So if the form passes, nobody can be stranded except by an accepted
    one.
-9. **A sure mistake is real.** A person could finish before its route's last click, and can't after
+7. **A sure mistake is real.** A person could finish before its route's last click, and can't after
    it.
-10. **With nothing accepted, both reports have the same outcome.**
-11. **A way to finish is real.** It begins at the state that was given, replays exactly, and ends at
-    an ending.
-12. **A state has a way to finish exactly when its verdict is that it can finish.** So if nothing is
-    unknown, a state that was found has one exactly when it isn't a trap.
-13. **Asking for a way to finish changes no verdict and neither report.**
-14. **If a way to finish is said to be the quickest, the whole form has no quicker one,** whatever
-    the budget. If nothing is unknown, every way is said to be.
-15. **The report by mistake has a route to an unknown state exactly when there is one.** It replays
-    exactly, and no unknown state is nearer the start.
+8. **With nothing accepted, both reports have the same outcome.**
+9. **A screen is reported as unreached exactly when** the caller listed it and no state that was
+   found is on it.
+10. **The form is never asked about an ending.**
 
 ## Other rules
 - Two states are the same only if their screens, saved bytes and ending flags are all equal.
 - A state that offers no actions, and isn't an ending, is a trap.
 - Endings cost no budget. A budget of 0 is allowed, and leaves the start open unless it's an ending.
-- Among routes of the same length, the one whose actions the form listed first is reported. That
-  goes by the first click where they differ, and holds for ways to finish too, whichever endings
-  they lead to.
-- An ending that the search didn't find has no way to finish, like any other such state.
-- A search does no work for ways to finish until one is asked for.
-- States are listed nearest first, and so are findings and mistakes. Ties are broken as they are for
-  routes.
-- Unreached screens are in the caller's order, once each.
 - A screen that the form shows and the caller didn't list is explored and judged like any other.
+- Among routes of the same length, the one whose actions the form listed first is given. That goes
+  by the first click where they differ, and holds for ways to finish too, whichever endings they
+  lead to. States, findings and mistakes are listed nearest first, with ties broken in the same way.
+- Unreached screens, and accepted entries that match nothing, are in the caller's order, once each.
+- An ending that the search didn't find has no way to finish, like any other such state.
 - A mistake counts a state once, even if the state lists the action twice.
 - A mistake at the start is sure, and has the start's screen, a count of 0 and a route of no clicks.
-- Accepted entries that match nothing are in the caller's order, once each.
-- An accepted mistake's route isn't printed, but it's in the data, and is replayed like any other.
+- An accepted mistake's route isn't printed, but it's in the data.
 - The report by mistake prints the mistakes that aren't accepted, the accepted ones, the entries that
   match nothing, the number of unknown states, the route to the nearest of them and the unreached
   screens, in that order.
 - The saved bytes before and after a mistake's last click are each printed as a name would be if
   they're valid UTF-8, and otherwise in hex.
+- A search does no work for ways to finish until one is asked for.
 - On a form with a few mistakes, the report by mistake takes about as long as the search at most,
   however many screens lie beyond them. But each mistake has a whole route of its own, and so does
   the nearest unknown state. Each is replayed in full, so very long ones may take longer than the
