@@ -52,6 +52,23 @@ test "a state that lists an action twice counts once"
   expect outline(report_on()) == ["a quit: 1 sure, by quit", "a skip: 1 sure, by skip"]
 }
 
+test "a mistake counts each state once, however its states order and repeat their actions"
+    with Form = ArrowForm([
+      "a one b/1",
+      "a two b/2",
+      "b/1 drop x",
+      "b/1 skip x",
+      "b/1 drop x",
+      "b/1 send done",
+      "b/2 skip y",
+      "b/2 drop y",
+      "b/2 skip y",
+      "b/2 send done",
+      "x on y",
+    ]) {
+  expect outline(report_on()) == ["b drop: 2 sure, by one drop", "b skip: 2 sure, by one skip"]
+}
+
 fn long_way_down() -> ArrowForm {
   ArrowForm(["a left b", "a right done", "b drop stuck", "b on c", "c on d"])
 }
@@ -255,6 +272,17 @@ test "a mistake at the start has no saved bytes to show" with Form = ArrowForm([
       start on a  (no way to finish from here on)
 
     Accepted but not found on a, by go
+    """
+}
+
+test "a form that starts at an ending has no mistake to accept"
+    with Form = ArrowForm(["done on a"]) {
+  found = deadends.explore(named("done"), 0)
+  expect "{found.report_by_mistake([], [])}" == "passed: found 1 state"
+  expect "{found.report_by_mistake([], [on("done", "on")])}" == """
+    failed: found 1 state
+
+    Accepted but not found on done, by on
     """
 }
 

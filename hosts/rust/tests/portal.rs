@@ -1,7 +1,9 @@
 use std::{cell::Cell, sync::Barrier, thread};
 
 use portal::{screens, start, Portal};
-use stet_deadends::{explore, replay, stet, stet::BoxError, Cause, Form, Outcome, State, Verdict};
+use stet_deadends::{
+    explore, replay, stet, stet::BoxError, Cause, Form, Outcome, Route, State, Verdict,
+};
 
 #[test]
 fn the_faulty_portal_strands_people_on_four_screens() -> Result<(), BoxError> {
@@ -235,6 +237,62 @@ fn an_error_during_a_way_to_finish_does_not_lose_the_search() -> Result<(), BoxE
     };
     assert_eq!(error.cause.unwrap().to_string(), "the portal is down");
     assert!(found.way_to_finish(&start(), &Portal::Faulty)?.is_some());
+    Ok(())
+}
+
+fn on(screen: &str, saved: &[u8]) -> State {
+    State {
+        screen: screen.into(),
+        saved: saved.into(),
+        is_ending: screen == "done",
+    }
+}
+
+/// Going back makes the payment expire, and then it's always refused.
+struct Expiring;
+
+impl Form for Expiring {
+    fn actions(&self, state: State) -> Result<Vec<String>, BoxError> {
+        Ok(match state.screen.as_str() {
+            "details" => vec!["continue".into()],
+            _ => vec!["pay".into(), "back".into()],
+        })
+    }
+
+    fn next(&self, state: State, action: String) -> Result<State, BoxError> {
+        Ok(match action.as_str() {
+            "continue" => on("payment", &state.saved),
+            "back" => on("details", b"expired"),
+            _ if state.saved == b"expired" => state,
+            _ => on("done", b""),
+        })
+    }
+}
+
+#[test]
+fn only_an_answer_that_has_clicks_needs_the_form() -> Result<(), BoxError> {
+    let found = explore(&on("details", b""), 100, &Expiring)?;
+    let stay_on = |screen| Route {
+        start: on(screen, b""),
+        clicks: vec![],
+    };
+    let route = found.route_to(&on("details", b""), &Down)?;
+    assert_eq!(route, Some(stay_on("details")));
+    let way = found.way_to_finish(&on("done", b""), &Down)?;
+    assert_eq!(way.unwrap().route, stay_on("done"));
+    let stranded = on("details", b"expired");
+    assert_eq!(found.way_to_finish(&stranded, &Down)?, None);
+    replay(&stay_on("elsewhere"), &Down)?;
+
+    for error in [
+        found.route_to(&on("payment", b""), &Down).unwrap_err(),
+        found.report_by_mistake(&[], &[], &Down).unwrap_err(),
+    ] {
+        let stet::Error::Call(error) = error else {
+            panic!("the form's error isn't a divergence")
+        };
+        assert_eq!(error.cause.unwrap().to_string(), "the portal is down");
+    }
     Ok(())
 }
 
