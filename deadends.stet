@@ -1,14 +1,15 @@
 // Finds the states of an online form from which a person can never finish.
 
-part by_mistake, proofs/by_mistake, proofs/deadends
+part build_mistake_report, proofs/build_mistake_report, proofs/deadends
 
 import ./chart { Chart, Link, stand_for }
 import ./form { Click, Form, State }
 import ./logic { Logic, form_follows }
-import ./mistakes { Cause, Mistake, MistakeReport }
+import ./mistake_report { Cause, Mistake, MistakeReport }
 import ./reach { reaches, reaches_in }
-import ./report { Finding, Report }
+import ./reports
 import ./routes { Diverged, Route }
+import ./screen_report { Finding, Report }
 import ./verdicts { Verdict }
 import ./ways { Way }
 
@@ -187,7 +188,12 @@ export fn Exploration.report(self, screens: [Text]) -> Report fails Diverged {
   traps = @findings(:trap)
   unknown = @findings(:unknown)
   unreached_screens = @unreached(screens)
-  outcome = report.outcome_for(traps.size > 0, unknown.size > 0, unreached_screens.size > 0)
+  outcome = reports.outcome_for(
+    has_problem: traps.size > 0,
+    has_unknown: unknown.size > 0,
+    has_missing: unreached_screens.size > 0,
+  )
+
   Report { outcome, state_count: @chart.states.size, traps, unknown, unreached_screens }
 }
 

@@ -4,8 +4,8 @@
 import ./deadends { Exploration }
 import ./form { Click, State }
 import ./logic { Logic, form_follows }
-import ./mistakes { Cause, MistakeReport }
-import ./report { Finding, Report }
+import ./mistake_report { Cause, MistakeReport }
+import ./screen_report { Finding, Report }
 import ./routes { Route }
 
 // Wherever a person gets to, they can still finish.

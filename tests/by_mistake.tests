@@ -3,7 +3,7 @@
 import ../deadends
 import ../form { Form, State }
 import ../helpers { ArrowForm, named }
-import ../mistakes { Cause, Mistake, MistakeReport }
+import ../mistake_report { Cause, Mistake, MistakeReport }
 import ../routes { Diverged, Route }
 
 // Every form here starts at "a".

@@ -4,7 +4,7 @@ import random
 import ../deadends
 import ../form { Click, Form, State }
 import ../helpers { Arrow, ArrowForm, named }
-import ../mistakes { Cause, Mistake, MistakeReport }
+import ../mistake_report { Cause, Mistake, MistakeReport }
 import ../routes { Route }
 import ../verdicts { Verdict }
 import ../ways { Way }

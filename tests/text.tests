@@ -4,7 +4,7 @@
 import random
 import unicode
 import ../form { Click, State }
-import ../report { Finding, Report }
+import ../screen_report { Finding, Report }
 import ../routes { Diverged, Route }
 
 // Names are made of these: plain text, what can't be seen, and what looks like the report's own.

@@ -1,9 +1,10 @@
-// What a search has to tell the form's authors, by the mistakes that they have to mend.
+// The report by mistake and its text: the clicks that strand people, which the form's authors have
+// to mend. build_mistake_report.stet makes it.
 
 import ./form { Click, State }
 import ./logic { Logic }
 import ./names { shown }
-import ./report { Outcome, states }
+import ./reports { Outcome, states }
 import ./routes { Route }
 
 // An action, and the screen that it's made on. A caller lists these to accept mistakes.
@@ -47,8 +48,10 @@ pub spec fn Mistake.is_real(self, logic: Logic, start: State) -> Bool {
     }
 }
 
-// The problems that a search found, by mistake.
+// What a search found, by mistake.
 pub data MistakeReport {
+  // Here a problem is a mistake that isn't accepted. What's missing is a listed screen that wasn't
+  // reached, or an accepted entry that matches nothing.
   outcome: Outcome,
   // How many different states were found.
   state_count: Size,
@@ -76,7 +79,8 @@ pub spec fn MistakeReport.has_mistake(self, state: State, click: Click) -> Bool 
 
 MistakeReport is Shown {
   fn text(self) -> Text {
-    var lines: List<Text> = [report.first_line(@outcome, @state_count)], accepted = List<Text>()
+    var lines: List<Text> = [reports.first_line(@outcome, @state_count)]
+    var accepted = List<Text>()
     for mistake in @mistakes {
       if mistake.is_accepted {
         accepted.push(mistake.heading())
@@ -90,11 +94,12 @@ MistakeReport is Shown {
     if not accepted.is_empty() { lines.append([""] + accepted) }
     if not not_found.is_empty() { lines.append([""] + not_found) }
     if @unknown_count > 0 { lines.extend(["", "Unknown: {states(@unknown_count)}"]) }
+
     if @unknown_route is some(route) {
-      lines.append(report.route_lines(route, route.clicks.size, "no known way to finish"))
+      lines.append(reports.route_lines(route, route.clicks.size, "no known way to finish"))
     }
 
-    lines.append(report.unreached_lines(@unreached_screens, is_complete))
+    lines.append(reports.unreached_lines(@unreached_screens, is_complete))
     lines.join("\n")
   }
 }
@@ -122,7 +127,7 @@ fn Mistake.heading(self) -> Text {
 fn Mistake.lines(self) -> List<Text> {
   clicks = @route.clicks
   warning = "no way to finish from here on{if @is_sure { "" } else { ", and perhaps sooner" }}"
-  var lines = ["", "{@heading()}:"] + report.route_lines(@route, clicks.size, warning)
+  var lines = ["", "{@heading()}:"] + reports.route_lines(@route, clicks.size, warning)
   if clicks.last() is some(last) {
     before = if clicks.size == 1 { @route.start } else { clicks[clicks.size - 2].state }
     lines.extend([saved_line("before", before.saved), saved_line("after", last.state.saved)])

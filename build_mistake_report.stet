@@ -1,6 +1,8 @@
-// Sums up a search by the clicks that strand people.
+// Builds the report by mistake, which sums up a search by the clicks that strand people.
 
 part of deadends
+
+import ./reports
 
 // Sums up the problems by mistake. `screens` lists those that a person is meant to be able to
 // reach, and `accepted` the mistakes that are known and shouldn't fail the form. Each route is
@@ -109,10 +111,10 @@ export fn Exploration.report_by_mistake(self, screens: [Text], accepted: [Cause]
   accepted_not_found = entries.keys().filter(entry => not tallies.has(entry))
   unknown_count = @verdicts.count(verdict => verdict == :unknown)
   unreached_screens = @unreached(screens)
-  outcome = report.outcome_for(
-    mistakes.any(mistake => not mistake.is_accepted),
-    unknown_count > 0,
-    unreached_screens.size > 0 or accepted_not_found.size > 0,
+  outcome = reports.outcome_for(
+    has_problem: mistakes.any(mistake => not mistake.is_accepted),
+    has_unknown: unknown_count > 0,
+    has_missing: unreached_screens.size > 0 or accepted_not_found.size > 0,
   )
 
   MistakeReport {
