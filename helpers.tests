@@ -1,6 +1,7 @@
-// A form for tests, written as a list of arrows.
+// Forms for tests, written as lists of arrows.
 
 import ./form { Form, State }
+import ./routes { Route }
 
 // An action that leads from one named state to another.
 pub data Arrow { from: Text, action: Text, to: Text }
@@ -34,4 +35,17 @@ pub ArrowForm is Form {
 pub fn named(name: Str) -> State {
   (screen, saved) = name.cut('/')
   State { screen, saved: copy (saved else "").bytes, is_ending: screen == "done" }
+}
+
+pub fn actions_of(route: Route) -> List<Text> { route.clicks.map(click => click.action) }
+
+// Going back from the rent question strands the applicant.
+pub fn stranding_form() -> ArrowForm {
+  ArrowForm([
+    "home start rent",
+    "rent submit done",
+    "rent back home/again",
+    "home/again start check",
+    "check back home/again",
+  ])
 }

@@ -1,4 +1,4 @@
-// The report by screen and its text: where people are stranded.
+// The report by screen and its text: where people are stranded. build_screen_report.stet makes it.
 
 import ./names { shown }
 import ./reports { Outcome, states }

@@ -3,7 +3,7 @@
 import random
 import ../deadends
 import ../form { Click, Form, State }
-import ../helpers { Arrow, ArrowForm, named }
+import ../helpers { Arrow, ArrowForm, actions_of, named }
 import ../mistake_report { Cause, Mistake, MistakeReport }
 import ../routes { Route }
 import ../verdicts { Verdict }
@@ -84,8 +84,6 @@ fn route_by(arrows: [Arrow], start: State, positions: [Int]) -> Route {
   clicks = positions.map(at => Click { action: arrows[at].action, state: named(arrows[at].to) })
   Route { start, clicks }
 }
-
-fn actions_of(route: Route) -> List<Text> { route.clicks.map(click => click.action) }
 
 test "the library agrees with the model on many forms" { compare_with_model(each(0..1000)) }
 
