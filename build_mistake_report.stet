@@ -166,7 +166,7 @@ fn Exploration.route_to_unknown(self) -> Route? {
   }
 
   // Ids are in the order of their routes, so the first is the nearest, and wins a tie.
-  @replayed_route(try @verdicts.find(:unknown))
+  routes.replayed(@chart.route_to(try @verdicts.find(:unknown)))
 }
 
 // The search saw this click lead from a state that isn't a trap into one that is.
@@ -217,7 +217,7 @@ spec fn Exploration.reproduces(self, route: Route, cause: Cause) -> Bool {
   before = route.clicks.size - 1
   before >= 0
     and route.start == @start()
-    and (every at, click in route.clicks { @chart.has_click(route.state_after(at), click) })
+    and @chart.has_route(route)
     and route.clicks[before].action == cause.action
     and @is_called(route.end(), :trap)
     and (@chart.states.position(route.state_after(before)) is some(id) and @counts(id, cause))
@@ -270,7 +270,7 @@ fn Exploration.mistake_at_start(self) -> Mistake {
     if @is_of(logic) and form_follows(logic) { succeeds }
   }
 
-  route = @replayed_route(0)
+  route = routes.replayed(@chart.route_to(0))
   Mistake {
     screen: route.start.screen,
     action: none,
@@ -307,34 +307,11 @@ fn Exploration.mistakes(self, tallies: Map<Cause, Tally>, accepted: Set<Cause>) 
       is_sure: @verdicts[tally.first.from] == :can_finish,
       is_accepted: accepted.has(cause),
       state_count: tally.state_count,
-      route: @replayed_route_through(tally.first),
+      route: routes.replayed(@chart.route_through(tally.first)),
     })
   }
 
   mistakes
-}
-
-// The shortest route to the trap itself may end with some other click, so it won't do here.
-fn Exploration.replayed_route_through(self, link: Link) -> Route {
-  require link.from < @chart.links.size and link.at < @chart.links[link.from].size
-  claim every logic: Logic {
-    if @is_of(logic) and form_follows(logic) { succeeds }
-  }
-
-  claim if succeeds { routes.replay(result) returned _ }
-  claim if succeeds {
-    result.start == @start()
-      and result.clicks.size == @chart.depths[link.from] + 1
-      and result.state_after(result.clicks.size - 1) == @chart.states.key_at(link.from)
-      and result.clicks.last() == @chart.answers[link.from][link.at]
-      and every at, click in result.clicks { @chart.has_click(result.state_after(at), click) }
-  }
-
-  var route = Route { start: @chart.states.key_at(0), clicks: @chart.clicks_to(link.from) }
-  trap = @chart.states.key_at(@chart.links[link.from][link.at])
-  route.clicks.push(Click { action: @chart.action_of(link), state: trap })
-  routes.replay(route)
-  route
 }
 
 // The counted clicks of one mistake.

@@ -185,7 +185,7 @@ fn Exploration.findings(self, verdict: Verdict) -> List<Finding> {
         and finding.route.clicks.size == @chart.depths[groups.values()[at].nearest]
     }
 
-    route = @replayed_route(group.nearest)
+    route = routes.replayed(@chart.route_to(group.nearest))
     turning_point = @turning_point(route, verdict)
     findings.push(Finding { screen, state_count: group.count, route, turning_point })
   }

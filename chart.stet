@@ -5,6 +5,7 @@ part proofs/chart
 import ./form { Click, State }
 import ./logic { Logic }
 import ./reach { Clicks, fits, has_no_shortcut, is_link, reaches, reaches_in }
+import ./routes { Route }
 
 // A click that was recorded: the id of the state that it's made from, and its position among that
 // state's actions.
@@ -161,6 +162,11 @@ pub spec fn Chart.has_click(self, from: State, click: Click) -> Bool {
   @states.position(from) is some(id) and id < @answers.size and @answers[id].has(click)
 }
 
+// The search saw each of the route's clicks, from the state before it.
+pub spec fn Chart.has_route(self, route: Route) -> Bool {
+  every at, click in route.clicks { @has_click(route.state_after(at), click) }
+}
+
 // The links lead from a state to an open one in fewer clicks than this.
 pub spec fn Chart.opens_before(self, from: Size, clicks: Int) -> Bool {
   any open in @links.size..@states.size {
@@ -174,18 +180,14 @@ pub spec fn Chart.matches(self, logic: Logic) -> Bool {
   every id, clicks in @answers { logic.has_clicks(@states.key_at(id), clicks) }
 }
 
-// Returns a shortest list of clicks that leads from the start to a state.
-pub fn Chart.clicks_to(self, id: Size) -> List<Click> {
+// Returns a shortest route from the start to a state.
+pub fn Chart.route_to(self, id: Size) -> Route {
   require id < @states.size
   claim terminates
-  claim result.size == @depths[id]
-  claim if result.last() is some(last) { last.state == @states.key_at(id) } else { id == 0 }
-  claim every at, click in result {
-    @has_click(if at == 0 { @states.key_at(0) } else { result[at - 1].state }, click)
-  }
-
-  claim reaches_in(@links, 0, id, result.size)
-  claim every fewer in 0..result.size { not reaches_in(@links, 0, id, fewer) } by {
+  claim result.start == @states.key_at(0) and result.end() == @states.key_at(id)
+  claim @has_route(result) and result.clicks.size == @depths[id]
+  claim reaches_in(@links, 0, id, result.clicks.size)
+  claim every fewer in 0..result.clicks.size { not reaches_in(@links, 0, id, fewer) } by {
     reach.depth_is_least(@links, @depths, 0, id, fewer)
   }
 
@@ -208,5 +210,20 @@ pub fn Chart.clicks_to(self, id: Size) -> List<Click> {
   }
 
   clicks.reverse()
-  clicks
+  Route { start: @states.key_at(0), clicks }
+}
+
+// Returns a shortest route from the start that ends with a link. The shortest to the link's target
+// may end with some other click.
+pub fn Chart.route_through(self, link: Link) -> Route {
+  require link.from < @links.size and link.at < @links[link.from].size
+  claim result.start == @states.key_at(0)
+  claim @has_route(result) and result.clicks.size == @depths[link.from] + 1
+  claim result.state_after(result.clicks.size - 1) == @states.key_at(link.from)
+  claim result.clicks.last() == @answers[link.from][link.at]
+
+  var route = @route_to(link.from)
+  state = @states.key_at(@links[link.from][link.at])
+  route.clicks.push(Click { action: @action_of(link), state })
+  route
 }

@@ -35,8 +35,16 @@ test "the way to a state is the first of the shortest" {
   chart.record([click("detour", "b"), click("direct", "c"), click("also direct", "c")])
   chart.record([click("on", "c")])
   chart.record([click("last", "d")])
-  expect chart.clicks_to(0) == []
-  expect chart.clicks_to(3) == [click("direct", "c"), click("last", "d")]
+  expect chart.route_to(0) == Route { start: on("a"), clicks: [] }
+  expect chart.route_to(3).clicks == [click("direct", "c"), click("last", "d")]
+}
+
+test "the route through a link ends with it, even if its target has a shorter one" {
+  var chart = Chart.new(on("a"))
+  chart.record([click("detour", "b"), click("direct", "c")])
+  chart.record([click("on", "c")])
+  expect chart.route_through(Link { from: 1, at: 0 })
+    == Route { start: on("a"), clicks: [click("detour", "b"), click("on", "c")] }
 }
 
 test "every link keeps its action, whether or not it found a new state" {

@@ -134,7 +134,7 @@ spec fn Exploration.is_shortest_to(self, route: Route, id: Size) -> Bool {
   id < @chart.states.size
     and route.start == @chart.states.key_at(0)
     and route.end() == @chart.states.key_at(id)
-    and (every at, click in route.clicks { @chart.has_click(route.state_after(at), click) })
+    and @chart.has_route(route)
     and every fewer in 0..route.clicks.size { not reaches_in(@chart.links, 0, id, fewer) }
 }
 
@@ -192,24 +192,7 @@ export fn Exploration.route_to(self, state: State) -> Route? fails Diverged {
     if @chart.states.position(state) is some(id) { @chart.depth_is_least(logic, id) }
   }
 
-  @replayed_route(try @chart.states.position(state))
-}
-
-fn Exploration.replayed_route(self, id: Size) -> Route {
-  require id < @chart.states.size
-  claim every logic: Logic {
-    if @is_of(logic) and form_follows(logic) { succeeds }
-  }
-
-  claim if succeeds {
-    @is_shortest_to(result, id) and result.clicks.size == @chart.depths[id]
-  }
-
-  claim if succeeds { routes.replay(result) returned _ }
-
-  route = Route { start: @chart.states.key_at(0), clicks: @chart.clicks_to(id) }
-  routes.replay(route)
-  route
+  routes.replayed(@chart.route_to(try @chart.states.position(state)))
 }
 
 // Returns the quickest way from a state to any ending, by the clicks that the search explored, and
@@ -233,7 +216,7 @@ export fn Exploration.way_to_finish(self, state: State) -> Way? fails Diverged {
 
   // The search saw each of its clicks, and no fewer that lead to an ending.
   claim if succeeds and result is some(way) {
-    (every at, click in way.route.clicks { @chart.has_click(way.route.state_after(at), click) })
+    @chart.has_route(way.route)
       and @chart.states.position(state) is some(id)
       and every fewer in 0..way.route.clicks.size { not ways.finishes_in(@chart, id, fewer) }
   }

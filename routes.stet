@@ -69,3 +69,14 @@ export fn replay(route: Route) fails Diverged {
     if reached != click.state { fail Diverged { route, at, reached } }
   }
 }
+
+// Returns the route once it has replayed.
+pub fn replayed(take route: Route) -> Route {
+  claim if succeeds { result == route and replay(result) returned _ }
+  claim every logic: Logic {
+    if form_follows(logic) { succeeds == route.is_real(logic) }
+  }
+
+  replay(route)
+  route
+}

@@ -85,7 +85,7 @@ pub fn quickest(chart: Chart, from: Size) -> Way {
   claim terminates
   claim never panics
   claim route.start == chart.states.key_at(from) and route.end().is_ending
-  claim every at, click in route.clicks { chart.has_click(route.state_after(at), click) }
+  claim chart.has_route(route)
   claim every fewer in 0..route.clicks.size { not finishes_in(chart, from, fewer) }
   claim result.is_known_quickest == not may_be_beaten(chart, from, route.clicks.size)
 
@@ -113,7 +113,7 @@ pub fn quickest(chart: Chart, from: Size) -> Way {
   }
 
   Way {
-    route: Route { start: chart.states.key_at(from), clicks: walk.clicks_to(chart, next) },
+    route: walk.route_to(chart, next),
     is_known_quickest: not walk.has_near_open_state(chart, next),
   }
 }
@@ -249,17 +249,13 @@ fn Walk.meet(edit self, from: Size, targets: [Size], chart: ProofOnly<Chart>) {
   }
 }
 
-// Returns the clicks by which the walk first came to one of its positions.
-fn Walk.clicks_to(self, chart: Chart, end: Size) -> List<Click> {
+// Returns the route by which the walk first came to one of its positions.
+fn Walk.route_to(self, chart: Chart, end: Size) -> Route {
   proved require @follows(chart) and end < @ids.size
-  spec first = chart.states.key_at(@ids.key_at(0))
   spec goal = chart.states.key_at(@ids.key_at(end))
   claim terminates
-  claim result.size == @depths[end]
-  claim if result.last() is some(last) { last.state == goal } else { end == 0 }
-  claim every at, click in result {
-    chart.has_click(if at == 0 { first } else { result[at - 1].state }, click)
-  }
+  claim result.start == chart.states.key_at(@ids.key_at(0)) and result.end() == goal
+  claim chart.has_route(result) and result.clicks.size == @depths[end]
 
   var clicks = List<Click>(), at = end
   while @arrivals[at] is some(arrival) {
@@ -284,5 +280,5 @@ fn Walk.clicks_to(self, chart: Chart, end: Size) -> List<Click> {
   }
 
   clicks.reverse()
-  clicks
+  Route { start: chart.states.key_at(@ids.key_at(0)), clicks }
 }
