@@ -132,7 +132,7 @@ export fn Exploration.report_by_mistake(self, screens: [Text], accepted: [Cause]
 spec fn Exploration.leads_to_first_unknown(self, route: Route) -> Bool {
   (any id in 0..@verdicts.size { @verdicts[id] == :unknown and @is_shortest_to(route, id) })
     and every id in 0..@verdicts.size {
-      if @verdicts[id] == :unknown { route.clicks.size <= @chart.depths[id] }
+      if @verdicts[id] == :unknown { route.clicks.size <= @chart.tree.depths[id] }
     }
 }
 
@@ -159,7 +159,7 @@ fn Exploration.route_to_unknown(self) -> Route? {
     }
   } by {
     prove every id in 0..@verdicts.size {
-      logic.takes_at_least(@start(), @chart.states.key_at(id), @chart.depths[id])
+      logic.takes_at_least(@start(), @chart.states.key_at(id), @chart.tree.depths[id])
     } by {
       @chart.depth_is_least(logic, id)
     }
@@ -222,7 +222,7 @@ spec fn Exploration.reproduces(self, route: Route, cause: Cause) -> Bool {
     and @is_called(route.end(), :trap)
     and (@chart.states.position(route.state_after(before)) is some(id) and @counts(id, cause))
     and every from in 0..@chart.links.size {
-      if @counts(from, cause) { before <= @chart.depths[from] }
+      if @counts(from, cause) { before <= @chart.tree.depths[from] }
     }
 }
 
@@ -298,7 +298,7 @@ fn Exploration.mistakes(self, tallies: Map<Cause, Tally>, accepted: Set<Cause>) 
     invariant every at, mistake in mistakes {
       mistake.has_cause(tallies.keys()[at])
         and @describes(mistake, tallies.keys()[at], accepted.keys())
-        and mistake.route.clicks.size == @chart.depths[tallies.values()[at].first.from] + 1
+        and mistake.route.clicks.size == @chart.tree.depths[tallies.values()[at].first.from] + 1
     }
 
     mistakes.push(Mistake {

@@ -94,7 +94,7 @@ spec fn Exploration.sums_up(self, findings: [Finding], verdict: Verdict) -> Bool
       if @verdicts[id] == verdict {
         any finding in findings {
           finding.screen == @chart.states.key_at(id).screen
-            and finding.route.clicks.size <= @chart.depths[id]
+            and finding.route.clicks.size <= @chart.tree.depths[id]
         }
       }
     })
@@ -162,7 +162,11 @@ fn Exploration.findings(self, verdict: Verdict) -> List<Finding> {
     }
   } by {
     prove every id in 0..@verdicts.size {
-      logic.takes_at_least(@chart.states.key_at(0), @chart.states.key_at(id), @chart.depths[id])
+      logic.takes_at_least(
+        @chart.states.key_at(0),
+        @chart.states.key_at(id),
+        @chart.tree.depths[id],
+      )
     } by {
       @chart.depth_is_least(logic, id)
     }
@@ -173,7 +177,7 @@ fn Exploration.findings(self, verdict: Verdict) -> List<Finding> {
   for screen, group in groups {
     invariant every done, earlier in groups {
       _rest.has(done) or any finding in findings {
-        finding.screen == done and finding.route.clicks.size == @chart.depths[earlier.nearest]
+        finding.screen == done and finding.route.clicks.size == @chart.tree.depths[earlier.nearest]
       }
     }
 
@@ -182,7 +186,7 @@ fn Exploration.findings(self, verdict: Verdict) -> List<Finding> {
     invariant every at, finding in findings {
       finding.screen == groups.keys()[at]
         and finding.state_count == groups.values()[at].count
-        and finding.route.clicks.size == @chart.depths[groups.values()[at].nearest]
+        and finding.route.clicks.size == @chart.tree.depths[groups.values()[at].nearest]
     }
 
     route = routes.replayed(@chart.route_to(group.nearest))

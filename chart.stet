@@ -6,6 +6,7 @@ import ./form { Click, State }
 import ./logic { Logic }
 import ./reach { Clicks, fits, has_no_shortcut, is_link, reaches, reaches_in }
 import ./routes { Route }
+import ./tree { Arrival, Tree, id_at }
 
 // A click that was recorded: the id of the state that it's made from, and its position among that
 // state's actions.
@@ -21,18 +22,15 @@ pub type Chart {
   menus: Set<List<Text>>,
   // The position in `menus` of each explored state's actions.
   menu_ids: List<Size>,
-  // How each state was first reached. Only the start has none.
-  arrivals: List<Link?>,
-  // How many clicks each state is from the start.
-  pub readonly depths: ProofOnly<List<Size>>,
+  // How each state was first reached from the start. Its place there is its id.
+  pub readonly tree: Tree,
   // The clicks that were recorded for each explored state, just as the form gave them.
   pub readonly answers: ProofOnly<List<List<Click>>>,
 }
   claim 1 <= @states.size and fits(@links, @states.size)
-  claim @arrivals.size == @states.size and @depths.size == @states.size
-  claim are_arrivals(@arrivals, @depths, @links)
-  claim is_breadth_first(@depths, @links.size)
-  claim has_no_shortcut(@links, @depths)
+  claim @tree.arrivals.size == @states.size and @tree.follows(@links, none)
+  claim @tree.is_breadth_first(@links.size)
+  claim has_no_shortcut(@links, @tree.depths)
   claim @answers.size == @links.size
   claim every id in 0..@links.size { stand_for(@links[id], @answers[id], @states.keys()) }
   claim @menu_ids.size == @links.size
@@ -40,35 +38,8 @@ pub type Chart {
     menu_id < @menus.size and are_actions_of(@menus.key_at(menu_id), @answers[id])
   }
 
-// Each state but the start was reached by a link from an earlier one, which is one click nearer.
-spec fn are_arrivals(arrivals: [Link?], depths: [Size], links: [List<Size>]) -> Bool {
-  arrivals.size == depths.size >= 1
-    and arrivals[0] is none
-    and depths[0] == 0
-    and every id in 1..arrivals.size {
-      arrivals[id] is some(arrival)
-        and arrival.from < id
-        and depths[id] <= id
-        and leads_to(links, arrival, id)
-        and depths[id] == depths[arrival.from] + 1
-    }
-}
-
-// The link is one of these, and leads to this state.
-pub spec fn leads_to(links: [List<Size>], link: Link, to: Int) -> Bool {
-  link.from < links.size and link.at < links[link.from].size and links[link.from][link.at] == to
-}
-
 spec fn are_actions_of(actions: [Text], clicks: [Click]) -> Bool {
   actions.size == clicks.size and every at, click in clicks { actions[at] == click.action }
-}
-
-// States are in order of depth, and none is more than a click deeper than the next in line.
-pub spec fn is_breadth_first(depths: [Size], next: Size) -> Bool {
-  every later in 0..depths.size {
-    (every earlier in 0..later { depths[earlier] <= depths[later] })
-      and (next >= depths.size or depths[later] <= depths[next] + 1)
-  }
 }
 
 pub fn Chart.new(start: State) -> Chart {
@@ -79,8 +50,7 @@ pub fn Chart.new(start: State) -> Chart {
     links: [],
     menus: Set(),
     menu_ids: [],
-    arrivals: [none],
-    depths: proof_only([0]),
+    tree: Tree.new(),
     answers: proof_only([]),
   }
 }
@@ -111,18 +81,17 @@ pub fn Chart.record(edit self, clicks: [Click]) {
   @answers = proof_only(@answers + [clicks])
   var targets = List<Size>()
   for at, click in clicks {
-    invariant @arrivals.size == @states.size and @depths.size == @states.size
+    invariant @tree.arrivals.size == @states.size
 
     // The prover can do without this, but needs a much longer search.
-    invariant targets.size == at and are_arrivals(@arrivals, @depths, @links + [targets])
+    invariant targets.size == at and @tree.follows(@links + [targets], none)
 
     if @states.position(click.state) is some(id) {
       targets.push(id)
     } else {
       targets.push(@states.size)
       @states.add(click.state)
-      @arrivals.push(Link { from, at })
-      @depths = proof_only(@depths + [@depths[from] + 1])
+      @tree.add(Arrival { from, at })
     }
   }
 
@@ -185,32 +154,13 @@ pub fn Chart.route_to(self, id: Size) -> Route {
   require id < @states.size
   claim terminates
   claim result.start == @states.key_at(0) and result.end() == @states.key_at(id)
-  claim @has_route(result) and result.clicks.size == @depths[id]
+  claim @has_route(result) and result.clicks.size == @tree.depths[id]
   claim reaches_in(@links, 0, id, result.clicks.size)
   claim every fewer in 0..result.clicks.size { not reaches_in(@links, 0, id, fewer) } by {
-    reach.depth_is_least(@links, @depths, 0, id, fewer)
+    reach.depth_is_least(@links, @tree.depths, 0, id, fewer)
   }
 
-  var clicks = List<Click>(), at = id
-  while @arrivals[at] is some(arrival) {
-    invariant at < @states.size and clicks.size + @depths[at] == @depths[id]
-    invariant reaches_in(@links, at, id, clicks.size)
-    invariant if clicks.size > 0 { clicks[0].state == @states.key_at(id) } else { at == id }
-    invariant every later, click in clicks {
-      @has_click(
-        if later + 1 < clicks.size { clicks[later + 1].state } else { @states.key_at(at) },
-        click,
-      )
-    }
-
-    decreases at
-
-    clicks.push(Click { action: @action_of(arrival), state: @states.key_at(at) })
-    at = arrival.from
-  }
-
-  clicks.reverse()
-  Route { start: @states.key_at(0), clicks }
+  @route_along(@tree, none, id)
 }
 
 // Returns a shortest route from the start that ends with a link. The shortest to the link's target
@@ -218,7 +168,7 @@ pub fn Chart.route_to(self, id: Size) -> Route {
 pub fn Chart.route_through(self, link: Link) -> Route {
   require link.from < @links.size and link.at < @links[link.from].size
   claim result.start == @states.key_at(0)
-  claim @has_route(result) and result.clicks.size == @depths[link.from] + 1
+  claim @has_route(result) and result.clicks.size == @tree.depths[link.from] + 1
   claim result.state_after(result.clicks.size - 1) == @states.key_at(link.from)
   claim result.clicks.last() == @answers[link.from][link.at]
 
@@ -226,4 +176,39 @@ pub fn Chart.route_through(self, link: Link) -> Route {
   state = @states.key_at(@links[link.from][link.at])
   route.clicks.push(Click { action: @action_of(link), state })
   route
+}
+
+// Returns the route by which a search along the links first came to one of its places. `ids` says
+// which state is at each, as for `id_at`.
+pub fn Chart.route_along(self, search: Tree, ids: read Set<Size>?, end: Size) -> Route {
+  proved require end < search.arrivals.size and search.follows(@links, ids)
+  proved require every place in 0..search.arrivals.size { id_at(ids, place) < @states.size }
+  spec goal = @states.key_at(id_at(ids, end))
+  claim terminates
+  claim result.start == @states.key_at(id_at(ids, 0)) and result.end() == goal
+  claim @has_route(result) and result.clicks.size == search.depths[end]
+  claim reaches_in(@links, id_at(ids, 0), id_at(ids, end), result.clicks.size)
+
+  // The clicks are gathered from the last to the first.
+  var clicks = List<Click>(), place = end
+  while search.arrivals[place] is some(arrival) {
+    invariant place <= end and clicks.size + search.depths[place] == search.depths[end]
+    invariant reaches_in(@links, id_at(ids, place), id_at(ids, end), clicks.size)
+    invariant if clicks.size > 0 { clicks[0].state == goal } else { place == end }
+    invariant every at, click in clicks {
+      @has_click(
+        if at + 1 < clicks.size { clicks[at + 1].state } else { @states.key_at(id_at(ids, place)) },
+        click,
+      )
+    }
+
+    decreases place
+
+    action = @action_of(Link { from: id_at(ids, arrival.from), at: arrival.at })
+    clicks.push(Click { action, state: @states.key_at(id_at(ids, place)) })
+    place = arrival.from
+  }
+
+  clicks.reverse()
+  Route { start: @states.key_at(id_at(ids, 0)), clicks }
 }

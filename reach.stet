@@ -12,6 +12,11 @@ pub spec fn is_link(links: [List<Size>], from: Int, to: Int) -> Bool {
   0 <= from < links.size and any target in links[from] { target == to }
 }
 
+// A state has an action at this position, and it goes to the other state.
+pub spec fn is_link_to(links: [List<Size>], from: Size, at: Size, to: Size) -> Bool {
+  from < links.size and at < links[from].size and links[from][at] == to
+}
+
 // Exactly this many clicks lead from one state to the other.
 pub spec fn reaches_in(links: [List<Size>], from: Int, to: Int, clicks: Int) -> Bool {
   if clicks <= 0 { return clicks == 0 and from == to }

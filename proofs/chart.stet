@@ -7,7 +7,7 @@ part of chart
 proof fn Chart.has_no_hidden_shortcut(self, logic: Logic, from: Size, to: Size, clicks: Int) {
   require @matches(logic), from < @states.size, to < @states.size
   claim if logic.leads_in(@states.key_at(from), @states.key_at(to), clicks) {
-    @depths[to] <= @depths[from] + clicks
+    @tree.depths[to] <= @tree.depths[from] + clicks
   }
 
   decreases max(clicks, 0)
@@ -15,7 +15,7 @@ proof fn Chart.has_no_hidden_shortcut(self, logic: Logic, from: Size, to: Size, 
   if clicks > 0 and from < @links.size {
     prove every at, click in @answers[from] {
       if logic.leads_in(click.state, @states.key_at(to), clicks - 1) {
-        @depths[to] <= @depths[from] + clicks
+        @tree.depths[to] <= @tree.depths[from] + clicks
       }
     } by {
       @has_no_hidden_shortcut(logic, @links[from][at], to, clicks - 1)
@@ -26,9 +26,9 @@ proof fn Chart.has_no_hidden_shortcut(self, logic: Logic, from: Size, to: Size, 
 // So a state's depth is the fewest clicks that lead to it in the whole form.
 pub proof fn Chart.depth_is_least(self, logic: Logic, id: Size) {
   require @matches(logic), id < @states.size
-  claim logic.takes_at_least(@states.key_at(0), @states.key_at(id), @depths[id])
+  claim logic.takes_at_least(@states.key_at(0), @states.key_at(id), @tree.depths[id])
 
-  prove every fewer in 0..@depths[id] {
+  prove every fewer in 0..@tree.depths[id] {
     not logic.leads_in(@states.key_at(0), @states.key_at(id), fewer)
   } by {
     @has_no_hidden_shortcut(logic, 0, id, fewer)
@@ -75,7 +75,7 @@ pub proof fn Chart.start_reaches(self, from: Size, to: Size) {
   claim if reaches(@links, from, to) { reaches(@links, 0, to) }
   decreases from
 
-  if @arrivals[from] is some(arrival) {
+  if @tree.arrivals[from] is some(arrival) {
     reach.reaches_through(@links, arrival.from, from, to)
     @start_reaches(arrival.from, to)
   }
@@ -86,7 +86,7 @@ pub proof fn Chart.has_earlier_link(self, id: Size) {
   require 0 < id < @states.size
   claim any from in 0..id { is_link(@links, from, id) }
 
-  if @arrivals[id] is some(arrival) { prove is_link(@links, arrival.from, id) }
+  if @tree.arrivals[id] is some(arrival) { prove is_link(@links, arrival.from, id) }
 }
 
 // The links lead from a state to the target, or else to a state that's open.
