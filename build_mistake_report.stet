@@ -315,7 +315,15 @@ fn Exploration.mistakes(self, tallies: Map<Cause, Tally>, accepted: Set<Cause>) 
 }
 
 // The counted clicks of one mistake.
-type Tally { first: Link, last_from: Size, state_count: Size }
+type Tally {
+  // The one with the shortest route, which is the first to be counted.
+  first: Link,
+  // The state that was counted last. A state's clicks are all looked at before the next state's, so
+  // this is enough to tell whether it has been counted, with no need for a set of states.
+  last_from: Size,
+  // How many different states they're made from.
+  state_count: Size,
+}
 
 // Each tally is of a stranding click that's counted, and counts the right number of states.
 spec fn Exploration.are_tallies(self, tallies: Map<Cause, Tally>) -> Bool {
@@ -335,6 +343,7 @@ spec fn are_first_come(tallies: [Tally]) -> Bool {
   }
 }
 
+// Returns a tally for each mistake, with shorter routes first.
 fn Exploration.group_by_cause(self) -> Map<Cause, Tally> {
   claim @are_tallies(result)
 
@@ -343,67 +352,17 @@ fn Exploration.group_by_cause(self) -> Map<Cause, Tally> {
   // Ids and actions are in the order of their routes, so the tallies are made in that order too.
   var tallies = Map<Cause, Tally>()
   for from, targets in @chart.links {
-    invariant every cause, tally in tallies {
-      tally.first.from <= tally.last_from < from
-        and @strands(tally.first.from, tally.first.at, cause)
-        and @counts(tally.first.from, cause)
-        and @counts(tally.last_from, cause)
-    }
-
-    invariant every cause: Cause {
-      @count_by(cause, from)
-        == if tallies.get(cause) is some(tally) { tally.state_count } else { 0 }
-    }
-
-    invariant every cause: Cause {
-      every done in 0..from {
-        if @counts(done, cause) {
-          tallies.get(cause) is some(tally) and tally.first.from <= done
-        }
-      }
-    }
-
-    invariant are_first_come(tallies.values())
+    invariant @are_tallies_before(tallies, from, 0)
 
     if @verdicts[from] == :trap { continue }
     for at, to in targets {
-      invariant every cause, tally in tallies {
-        tally.first.from <= tally.last_from <= from
-          and @strands(tally.first.from, tally.first.at, cause)
-          and @counts(tally.first.from, cause)
-          and @counts(tally.last_from, cause)
-      }
-
-      // This state is in a tally's count just when it's that tally's last.
-      invariant every cause: Cause {
-        if tallies.get(cause) is some(tally) {
-          tally.state_count == @count_by(cause, from) + if tally.last_from == from { 1 } else { 0 }
-        } else {
-          @count_by(cause, from) == 0
-        }
-      }
-
-      invariant every cause: Cause {
-        every done in 0..from {
-          if @counts(done, cause) {
-            tallies.get(cause) is some(tally) and tally.first.from <= done
-          }
-        }
-      }
-
-      invariant every cause: Cause {
-        every done in 0..at {
-          if @strands(from, done, cause) and @counts(from, cause) {
-            tallies.get(cause) is some(tally) and tally.last_from == from
-          }
-        }
-      }
-
-      invariant are_first_come(tallies.values())
+      invariant @are_tallies_before(tallies, from, at)
 
       if @verdicts[to] != :trap { continue }
       link = Link { from, at }
       cause = @cause_of(link)
+
+      // A sure mistake counts only the clicks that are made from states that can finish.
       if @verdicts[from] == :unknown and sure.has(cause) { continue }
 
       // A state may list an action twice, and still counts once.

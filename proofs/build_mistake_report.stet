@@ -1,4 +1,5 @@
-// How traps and stranding clicks go together, in a chart and in the whole form.
+// How traps and stranding clicks go together, in a chart and in the whole form, and what the
+// tallies hold while they're being made.
 
 part of deadends
 
@@ -92,4 +93,36 @@ pub proof fn Exploration.sees_every_stranding(self, logic: Logic, state: State, 
 
   @verdict_is_right(logic, state)
   prove @chart.has_click(state, click)
+}
+
+// The tallies are right for the clicks of the states before `from`, and for its own before `at`.
+spec fn Exploration.are_tallies_before(
+  self,
+  tallies: Map<Cause, Tally>,
+  from: Int,
+  at: Int,
+) -> Bool {
+  (every cause, tally in tallies {
+    tally.first.from <= tally.last_from <= from
+      and @strands(tally.first.from, tally.first.at, cause)
+      and @counts(tally.first.from, cause)
+  })
+    and (every cause: Cause {
+      // `from` is in a tally's count just when it's that tally's last.
+      is_counted = @counts(from, cause) and any done in 0..at { @strands(from, done, cause) }
+      if tallies.get(cause) is some(tally) {
+        (tally.last_from == from) == is_counted
+          and tally.state_count == @count_by(cause, from) + if is_counted { 1 } else { 0 }
+      } else {
+        not is_counted and @count_by(cause, from) == 0
+      }
+    })
+    and (every cause: Cause {
+      every done in 0..from {
+        if @counts(done, cause) {
+          tallies.get(cause) is some(tally) and tally.first.from <= done
+        }
+      }
+    })
+    and are_first_come(tallies.values())
 }
