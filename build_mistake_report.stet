@@ -33,12 +33,7 @@ export fn Exploration.report_by_mistake(self, screens: [Text], accepted: [Cause]
     }
   }
 
-  claim if succeeds {
-    every screen: Text {
-      result.unreached_screens.has(screen)
-        == (screens.has(screen) and every state in @chart.states.keys() { state.screen != screen })
-    }
-  }
+  claim if succeeds { @are_unreached(result.unreached_screens, screens) }
 
   claim if succeeds {
     result.outcome
@@ -158,11 +153,7 @@ fn Exploration.route_to_unknown(self) -> Route? {
       route.is_real(logic) and @has_no_nearer_unknown(logic, route.clicks.size)
     }
   } by {
-    prove every id in 0..@verdicts.size {
-      logic.takes_at_least(@start(), @chart.states.key_at(id), @chart.tree.depths[id])
-    } by {
-      @chart.depth_is_least(logic, id)
-    }
+    @chart.depths_are_least(logic)
   }
 
   // Ids are in the order of their routes, so the first is the nearest, and wins a tie.

@@ -6,8 +6,6 @@ part of deadends
 // Sums up the problems by screen. `screens` lists those that a person is meant to be able to reach.
 // Each route is replayed through the form first.
 export fn Exploration.report(self, screens: [Text]) -> Report fails Diverged {
-  spec states = @chart.states.keys()
-
   // There's always a report, if the form still answers as it did in the search.
   claim terminates
   claim never panics
@@ -43,12 +41,7 @@ export fn Exploration.report(self, screens: [Text]) -> Report fails Diverged {
       and (every finding in result.unknown { routes.replay(finding.route) returned _ })
   }
 
-  claim if succeeds {
-    every screen: Text {
-      result.unreached_screens.has(screen)
-        == (screens.has(screen) and every state in states { state.screen != screen })
-    }
-  }
+  claim if succeeds { @are_unreached(result.unreached_screens, screens) }
 
   // A form never passes while someone might be stranded, and never fails just for lack of budget.
   claim if succeeds {
@@ -67,7 +60,7 @@ export fn Exploration.report(self, screens: [Text]) -> Report fails Diverged {
   }
 
   claim if succeeds { result.unknown.is_empty() == @is_complete() }
-  claim if succeeds { result.state_count == states.size }
+  claim if succeeds { result.state_count == @chart.states.size }
 
   traps = @findings(:trap)
   unknown = @findings(:unknown)
@@ -161,15 +154,7 @@ fn Exploration.findings(self, verdict: Verdict) -> List<Finding> {
       every finding in result { @is_nearest(finding, verdict, logic) }
     }
   } by {
-    prove every id in 0..@verdicts.size {
-      logic.takes_at_least(
-        @chart.states.key_at(0),
-        @chart.states.key_at(id),
-        @chart.tree.depths[id],
-      )
-    } by {
-      @chart.depth_is_least(logic, id)
-    }
+    @chart.depths_are_least(logic)
   }
 
   groups = @group_by_screen(verdict)

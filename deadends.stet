@@ -189,7 +189,7 @@ export fn Exploration.route_to(self, state: State) -> Route? fails Diverged {
       route.is_real(logic) and logic.takes_at_least(route.start, state, route.clicks.size)
     }
   } by {
-    if @chart.states.position(state) is some(id) { @chart.depth_is_least(logic, id) }
+    @chart.depths_are_least(logic)
   }
 
   routes.replayed(@chart.route_to(try @chart.states.position(state)))
@@ -263,12 +263,17 @@ export fn Exploration.way_to_finish(self, state: State) -> Way? fails Diverged {
   quickest
 }
 
+// These are just the listed screens that no state was on.
+spec fn Exploration.are_unreached(self, unreached: [Text], listed: [Text]) -> Bool {
+  every screen: Text {
+    unreached.has(screen)
+      == (listed.has(screen) and every state in @chart.states.keys() { state.screen != screen })
+  }
+}
+
 // Returns the listed screens that no state was on, for either report.
 fn Exploration.unreached(self, screens: [Text]) -> List<Text> {
-  claim every screen: Text {
-    result.has(screen)
-      == (screens.has(screen) and every state in @chart.states.keys() { state.screen != screen })
-  }
+  claim @are_unreached(result, screens)
 
   var reached = Set<Text>()
   for state in @chart.states { reached.add(state.screen) }

@@ -1,5 +1,7 @@
 // Finds the quickest way from a state to an ending, by the clicks that a chart has recorded.
 
+part proofs/ways
+
 import ./chart { Chart }
 import ./reach { Clicks, reaches, reaches_in }
 import ./routes { Route }
@@ -84,12 +86,12 @@ pub fn quickest(chart: Chart, from: Size) -> Way {
     prove every clicks: Clicks {
       if finishes_in(chart, from, clicks.count) { next < walk.ids.size }
     } by {
-      walk.ending_is_ahead(chart, next, 0, clicks.count)
+      walk.ending_is_ahead(chart, next, clicks.count)
     }
   }
 
   prove every fewer in 0..walk.tree.depths[next] { not finishes_in(chart, from, fewer) } by {
-    walk.ending_is_ahead(chart, next, 0, fewer)
+    walk.ending_is_ahead(chart, next, fewer)
   }
 
   Way {
@@ -125,72 +127,6 @@ fn Walk.has_near_open_state(self, chart: Chart, end: Size) -> Bool {
   }
 
   false
-}
-
-// The first state reaches whatever a later one does, by way of that state's arrivals.
-proof fn Walk.depth_is_real(self, chart: Chart, at: Size, to: Size, clicks: Int) {
-  require @follows(chart), at < @ids.size
-  claim if reaches_in(chart.links, @ids.key_at(at), to, clicks) {
-    reaches_in(chart.links, @ids.key_at(0), to, @tree.depths[at] + clicks)
-  }
-
-  decreases at
-
-  if @tree.arrivals[at] is some(arrival) { @depth_is_real(chart, arrival.from, to, clicks + 1) }
-}
-
-// The walk has met every state that's nearer than the one at the head of the line.
-proof fn Walk.misses_nothing_nearer(
-  self,
-  chart: Chart,
-  next: Size,
-  at: Size,
-  to: Size,
-  clicks: Int,
-) {
-  require @has_passed(chart, next), next < @ids.size, at < @ids.size
-
-  spec total = @tree.depths[at] + clicks
-  claim if reaches_in(chart.links, @ids.key_at(at), to, clicks) and total < @tree.depths[next] {
-    @has_met(to, total)
-  }
-
-  decreases max(clicks, 0)
-
-  id = @ids.key_at(at)
-  if clicks > 0 and at < next and id < chart.links.size {
-    prove every step in chart.links[id] {
-      if reaches_in(chart.links, step, to, clicks - 1) and total < @tree.depths[next] {
-        @has_met(to, total)
-      }
-    } by {
-      if @ids.position(step) is some(later) {
-        @misses_nothing_nearer(chart, next, later, to, clicks - 1)
-      }
-    }
-  }
-}
-
-// A way to an ending has to go through a state that's still in line. So the line isn't empty, and
-// no ending is nearer than the state at its head.
-proof fn Walk.ending_is_ahead(self, chart: Chart, next: Size, at: Size, clicks: Int) {
-  require @has_passed(chart, next), at < @ids.size
-  claim if finishes_in(chart, @ids.key_at(at), clicks) {
-    next < @ids.size and @tree.depths[next] <= @tree.depths[at] + clicks
-  }
-
-  decreases max(clicks, 0)
-
-  id = @ids.key_at(at)
-  if clicks > 0 and at < next and id < chart.links.size {
-    prove every to in chart.links[id] {
-      if finishes_in(chart, to, clicks - 1) {
-        next < @ids.size and @tree.depths[next] <= @tree.depths[at] + clicks
-      }
-    } by {
-      if @ids.position(to) is some(later) { @ending_is_ahead(chart, next, later, clicks - 1) }
-    }
-  }
 }
 
 // Puts the states that one leads to in line, unless they've been met before.

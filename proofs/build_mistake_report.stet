@@ -80,7 +80,7 @@ proof fn Exploration.mistake_is_real(self, logic: Logic, mistake: Mistake, accep
   before = mistake.route.state_after(mistake.route.clicks.size - 1)
   @verdict_is_right(logic, before)
   @verdict_is_right(logic, mistake.route.end())
-  if @chart.states.position(before) is some(id) { @chart.depth_is_least(logic, id) }
+  @chart.depths_are_least(logic)
 }
 
 // If nothing was left open, the search saw every click that really strands a person.

@@ -23,13 +23,17 @@ proof fn Chart.has_no_hidden_shortcut(self, logic: Logic, from: Size, to: Size, 
   }
 }
 
-// So a state's depth is the fewest clicks that lead to it in the whole form.
-pub proof fn Chart.depth_is_least(self, logic: Logic, id: Size) {
-  require @matches(logic), id < @states.size
-  claim logic.takes_at_least(@states.key_at(0), @states.key_at(id), @tree.depths[id])
+// So each state's depth is the fewest clicks that lead to it in the whole form.
+pub proof fn Chart.depths_are_least(self, logic: Logic) {
+  require @matches(logic)
+  claim every id in 0..@states.size {
+    logic.takes_at_least(@states.key_at(0), @states.key_at(id), @tree.depths[id])
+  }
 
-  prove every fewer in 0..@tree.depths[id] {
-    not logic.leads_in(@states.key_at(0), @states.key_at(id), fewer)
+  prove every id in 0..@states.size {
+    every fewer in 0..@tree.depths[id] {
+      not logic.leads_in(@states.key_at(0), @states.key_at(id), fewer)
+    }
   } by {
     @has_no_hidden_shortcut(logic, 0, id, fewer)
   }
@@ -89,46 +93,6 @@ pub proof fn Chart.has_earlier_link(self, id: Size) {
   if @tree.arrivals[id] is some(arrival) { prove is_link(@links, arrival.from, id) }
 }
 
-// The links lead from a state to the target, or else to a state that's open.
-pub spec fn Chart.heads_for(self, from: Size, target: State) -> Bool {
-  any id in 0..@states.size {
-    reaches(@links, from, id) and (id >= @links.size or @states.key_at(id) == target)
-  }
-}
-
-// A way through the form follows the links until it ends, or comes to an open state.
-proof fn Chart.links_follow(self, logic: Logic, from: Size, target: State, clicks: Int) {
-  require @matches(logic), from < @states.size
-  claim if logic.leads_in(@states.key_at(from), target, clicks) { @heads_for(from, target) }
-  decreases max(clicks, 0)
-
-  if clicks > 0 and from < @links.size {
-    prove every at, click in @answers[from] {
-      if logic.leads_in(click.state, target, clicks - 1) { @heads_for(from, target) }
-    } by {
-      next = @links[from][at]
-      @links_follow(logic, next, target, clicks - 1)
-      prove every id in 0..@states.size {
-        if reaches(@links, next, id) { reaches(@links, from, id) }
-      } by {
-        reach.reaches_through(@links, from, next, id)
-      }
-    }
-  }
-}
-
-// The same, for any number of clicks.
-pub proof fn Chart.misses_no_way(self, logic: Logic, from: Size, target: State) {
-  require @matches(logic), from < @states.size
-  claim if logic.leads_to(@states.key_at(from), target) { @heads_for(from, target) }
-
-  prove every clicks: Clicks {
-    if logic.leads_in(@states.key_at(from), target, clicks.count) { @heads_for(from, target) }
-  } by {
-    @links_follow(logic, from, target, clicks.count)
-  }
-}
-
 // A way through the form is a way along the links, click for click, unless it leaves an open state.
 pub proof fn Chart.has_every_way(self, logic: Logic, from: Size, target: State, clicks: Int) {
   require @matches(logic), from < @states.size
@@ -154,5 +118,24 @@ pub proof fn Chart.has_every_way(self, logic: Logic, from: Size, target: State, 
     }
   } else {
     prove reaches_in(@links, from, from, 0)
+  }
+}
+
+// The links lead from a state to the target, or else to a state that's open.
+pub spec fn Chart.heads_for(self, from: Size, target: State) -> Bool {
+  any id in 0..@states.size {
+    reaches(@links, from, id) and (id >= @links.size or @states.key_at(id) == target)
+  }
+}
+
+// So every way through the form heads along the links, however many clicks it has.
+pub proof fn Chart.misses_no_way(self, logic: Logic, from: Size, target: State) {
+  require @matches(logic), from < @states.size
+  claim if logic.leads_to(@states.key_at(from), target) { @heads_for(from, target) }
+
+  prove every clicks: Clicks {
+    if logic.leads_in(@states.key_at(from), target, clicks.count) { @heads_for(from, target) }
+  } by {
+    @has_every_way(logic, from, target, clicks.count)
   }
 }
