@@ -166,7 +166,7 @@ pub spec fn Exploration.saw_stranding(self, state: State, click: Click) -> Bool 
 }
 
 // A state's link is a stranding click with this screen and action.
-spec fn Exploration.strands(self, from: Int, at: Int, cause: Cause) -> Bool {
+spec fn Exploration.is_stranding_link(self, from: Int, at: Int, cause: Cause) -> Bool {
   0 <= from < @chart.links.size
     and 0 <= at < @chart.links[from].size
     and @verdicts[from] != :trap
@@ -175,26 +175,27 @@ spec fn Exploration.strands(self, from: Int, at: Int, cause: Cause) -> Bool {
     and @chart.answers[from][at].action == cause.action
 }
 
-spec fn Exploration.strands_from(self, from: Int, cause: Cause) -> Bool {
+// The state has such a link.
+spec fn Exploration.has_stranding_link(self, from: Int, cause: Cause) -> Bool {
   0 <= from < @chart.links.size
-    and any at in 0..@chart.links[from].size { @strands(from, at, cause) }
+    and any at in 0..@chart.links[from].size { @is_stranding_link(from, at, cause) }
 }
 
 // Some stranding click has this screen and action.
 spec fn Exploration.is_mistake(self, cause: Cause) -> Bool {
-  any from in 0..@chart.links.size { @strands_from(from, cause) }
+  any from in 0..@chart.links.size { @has_stranding_link(from, cause) }
 }
 
 // And one of those is made from a state that can finish.
 spec fn Exploration.is_sure(self, cause: Cause) -> Bool {
   any from in 0..@chart.links.size {
-    @verdicts[from] == :can_finish and @strands_from(from, cause)
+    @verdicts[from] == :can_finish and @has_stranding_link(from, cause)
   }
 }
 
 // The state has a click that the mistake counts.
 spec fn Exploration.counts(self, from: Int, cause: Cause) -> Bool {
-  @strands_from(from, cause) and (@verdicts[from] == :can_finish or not @is_sure(cause))
+  @has_stranding_link(from, cause) and (@verdicts[from] == :can_finish or not @is_sure(cause))
 }
 
 // How many of the states before `end` have one.
@@ -204,7 +205,7 @@ spec fn Exploration.count_by(self, cause: Cause, end: Int) -> Int {
 
 // The route leads from the start, by clicks that the search saw, to a state that the mistake
 // counts. No such state is nearer. Then it makes the stranding click.
-spec fn Exploration.reproduces(self, route: Route, cause: Cause) -> Bool {
+spec fn Exploration.is_shortest_by(self, route: Route, cause: Cause) -> Bool {
   before = route.clicks.size - 1
   before >= 0
     and route.start == @start()
@@ -221,7 +222,7 @@ spec fn Exploration.describes(self, mistake: Mistake, cause: Cause, accepted: [C
   mistake.is_sure == @is_sure(cause)
     and mistake.is_accepted == accepted.has(cause)
     and mistake.state_count == @count_by(cause, @chart.links.size)
-    and @reproduces(mistake.route, cause)
+    and @is_shortest_by(mistake.route, cause)
 }
 
 // There's exactly one for each screen and action that strands a person, with shorter routes first.
@@ -319,7 +320,7 @@ type Tally {
 // Each tally is of a stranding click that's counted, and counts the right number of states.
 spec fn Exploration.are_tallies(self, tallies: Map<Cause, Tally>) -> Bool {
   (every cause, tally in tallies {
-    @strands(tally.first.from, tally.first.at, cause)
+    @is_stranding_link(tally.first.from, tally.first.at, cause)
       and @counts(tally.first.from, cause)
       and tally.state_count == @count_by(cause, @chart.links.size)
       and every from in 0..tally.first.from { not @counts(from, cause) }
@@ -378,7 +379,7 @@ fn Exploration.sure_causes(self) -> Set<Cause> {
     // It has the causes of just the states that are done.
     invariant every cause: Cause {
       causes.has(cause) == any done in 0..from {
-        @verdicts[done] == :can_finish and @strands_from(done, cause)
+        @verdicts[done] == :can_finish and @has_stranding_link(done, cause)
       }
     }
 
@@ -387,7 +388,7 @@ fn Exploration.sure_causes(self) -> Set<Cause> {
     for at, to in targets {
       invariant every cause: Cause {
         causes.has(cause)
-          == (earlier.has(cause) or any done in 0..at { @strands(from, done, cause) })
+          == (earlier.has(cause) or any done in 0..at { @is_stranding_link(from, done, cause) })
       }
 
       if @verdicts[to] == :trap { causes.put(@cause_of(Link { from, at })) }

@@ -136,11 +136,15 @@ pub spec fn Chart.has_route(self, route: Route) -> Bool {
   every at, click in route.clicks { @has_click(route.state_after(at), click) }
 }
 
+// The budget left the state open: it's unexplored, and isn't an ending.
+pub spec fn Chart.is_open(self, id: Int) -> Bool {
+  @links.size <= id < @states.size and not @states.key_at(id).is_ending
+}
+
 // The links lead from a state to an open one in fewer clicks than this.
 pub spec fn Chart.opens_before(self, from: Size, clicks: Int) -> Bool {
-  any open in @links.size..@states.size {
-    not @states.key_at(open).is_ending
-      and any fewer in 0..clicks { reaches_in(@links, from, open, fewer) }
+  any id in 0..@states.size {
+    @is_open(id) and any fewer in 0..clicks { reaches_in(@links, from, id, fewer) }
   }
 }
 

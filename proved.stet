@@ -24,16 +24,6 @@ spec fn is_sound(logic: Logic, start: State, screens: [Text]) -> Bool {
   strands_nobody(logic, start) and every screen in screens { shows(logic, start, screen) }
 }
 
-// The route can be followed from the start to the finding's screen, and there's no shorter way to
-// where it ends.
-spec fn reproduces(finding: Finding, logic: Logic, start: State) -> Bool {
-  route = finding.route
-  route.start == start
-    and route.is_real(logic)
-    and route.end().screen == finding.screen
-    and logic.takes_at_least(start, route.end(), route.clicks.size)
-}
-
 // There's no way to finish at the turning point, or at the end of the route.
 spec fn is_stranded(finding: Finding, logic: Logic) -> Bool {
   not logic.can_finish(finding.route.state_after(finding.turning_point))
@@ -67,8 +57,8 @@ pub fn check(start: State, budget: u64, screens: [Text], logic: ProofOnly<Logic>
   }
 
   claim if form_follows(logic) and succeeds {
-    (every finding in result.traps { reproduces(finding, logic, start) })
-      and (every finding in result.unknown { reproduces(finding, logic, start) })
+    (every finding in result.traps { finding.is_real(logic, start) })
+      and (every finding in result.unknown { finding.is_real(logic, start) })
   }
 
   claim if form_follows(logic) and succeeds {
@@ -111,11 +101,11 @@ pub fn check(start: State, budget: u64, screens: [Text], logic: ProofOnly<Logic>
   }
 
   prove if found.is_of(logic) {
-    every finding in summary.traps { reproduces(finding, logic, start) }
+    every finding in summary.traps { finding.is_real(logic, start) }
   }
 
   prove if found.is_of(logic) {
-    every finding in summary.unknown { reproduces(finding, logic, start) }
+    every finding in summary.unknown { finding.is_real(logic, start) }
   }
 
   prove if found.is_of(logic) and summary.traps.size > 0 { not strands_nobody(logic, start) } by {
@@ -130,7 +120,7 @@ pub fn check(start: State, budget: u64, screens: [Text], logic: ProofOnly<Logic>
 }
 
 // A person can get to the state and could still finish there, but can't once they make this click.
-spec fn strands(logic: Logic, start: State, state: State, click: Click) -> Bool {
+spec fn really_strands(logic: Logic, start: State, state: State, click: Click) -> Bool {
   logic.leads_to(start, state)
     and logic.can_finish(state)
     and logic.allows(state, click)
@@ -160,7 +150,7 @@ pub fn check_by_mistake(
   claim if form_follows(logic) and succeeds and result.unknown_count == 0 {
     every state: State {
       every click: Click {
-        if strands(logic, start, state, click) { result.has_mistake(state, click) }
+        if really_strands(logic, start, state, click) { result.has_mistake(state, click) }
       }
     }
   }
@@ -183,13 +173,13 @@ pub fn check_by_mistake(
   prove if found.is_of(logic) and found.is_complete() {
     every state: State {
       every click: Click {
-        if strands(logic, start, state, click) { found.saw_stranding(state, click) }
+        if really_strands(logic, start, state, click) { found.saw_stranding(state, click) }
       }
     }
   } by {
     prove every state: State {
       every click: Click {
-        if strands(logic, start, state, click) { found.saw_stranding(state, click) }
+        if really_strands(logic, start, state, click) { found.saw_stranding(state, click) }
       }
     } by {
       found.finds_what_is_reachable(logic, state)

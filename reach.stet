@@ -1,5 +1,5 @@
 // What it means for one state to lead to another, for claims to use. `links[id]` has the states
-// that are one click from state `id`. A state with no entry there is open.
+// that are one click from state `id`. A state with no entry there is unexplored.
 
 // Every link starts and ends at one of `count` states.
 pub spec fn fits(links: [List<Size>], count: Int) -> Bool {

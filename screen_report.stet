@@ -1,5 +1,7 @@
 // The report by screen and its text: where people are stranded. build_screen_report.stet makes it.
 
+import ./form { State }
+import ./logic { Logic }
 import ./names { shown }
 import ./reports { Outcome, states }
 import ./routes { Route }
@@ -16,6 +18,15 @@ pub data Finding {
   // a larger budget may show that they were stranded sooner.
   turning_point: Size,
 } where turning_point <= route.clicks.size
+
+// A person can take the route from the start to the finding's screen, and there's no shorter way to
+// where it ends.
+pub spec fn Finding.is_real(self, logic: Logic, start: State) -> Bool {
+  @route.start == start
+    and @route.is_real(logic)
+    and @route.end().screen == @screen
+    and logic.takes_at_least(start, @route.end(), @route.clicks.size)
+}
 
 // What a search found, by screen. Findings with shorter routes come first.
 pub data Report {

@@ -31,7 +31,7 @@ pub spec fn are_right(verdicts: [Verdict], links: [List<Size>], is_ending: [Bool
 }
 
 // Returns a verdict for each state. `is_ending` has an item for every state, and `links` says where
-// each of the first few leads. The rest are open: nobody knows where they lead.
+// each of the first few leads. The rest are unexplored, and may include endings.
 pub fn judge(links: [List<Size>], is_ending: [Bool]) -> List<Verdict> {
   proved require fits(links, is_ending.size)
   claim terminates
@@ -40,8 +40,8 @@ pub fn judge(links: [List<Size>], is_ending: [Bool]) -> List<Verdict> {
   count = is_ending.size
   sources = reversed_links(links, count)
   can_finish = work_backward(sources, is_ending, proof_only(links))
-  is_open = List.filled_by(count, id => id >= links.size)
-  may_escape = work_backward(sources, is_open, proof_only(links))
+  is_unexplored = List.filled_by(count, id => id >= links.size)
+  may_escape = work_backward(sources, is_unexplored, proof_only(links))
   List.filled_by(count, id => verdict_for(can_finish[id], may_escape[id]))
 }
 

@@ -113,12 +113,12 @@ fn Walk.has_near_open_state(self, chart: Chart, end: Size) -> Bool {
     @depth_is_real(chart, at, @ids.key_at(at), 0)
   }
 
-  prove every open in chart.links.size..chart.states.size {
+  prove every unexplored in chart.links.size..chart.states.size {
     every fewer in 0..@tree.depths[end] - 1 {
-      if reaches_in(chart.links, from, open, fewer) { @has_met(open, fewer) }
+      if reaches_in(chart.links, from, unexplored, fewer) { @has_met(unexplored, fewer) }
     }
   } by {
-    @misses_nothing_nearer(chart, end, 0, open, fewer)
+    @misses_nothing_nearer(chart, end, 0, unexplored, fewer)
   }
 
   // The first that the walk passed is the nearest.

@@ -39,7 +39,9 @@ proof fn Exploration.trap_has_mistake(self, id: Size) {
         action: @chart.answers[from][at].action,
       }
 
-      prove if @verdicts[from] != :trap { @strands(from, at, cause) and @is_mistake(cause) }
+      prove if @verdicts[from] != :trap {
+        @is_stranding_link(from, at, cause) and @is_mistake(cause)
+      }
     }
   }
 }
@@ -104,12 +106,13 @@ spec fn Exploration.are_tallies_before(
 ) -> Bool {
   (every cause, tally in tallies {
     tally.first.from <= tally.last_from <= from
-      and @strands(tally.first.from, tally.first.at, cause)
+      and @is_stranding_link(tally.first.from, tally.first.at, cause)
       and @counts(tally.first.from, cause)
   })
     and (every cause: Cause {
       // `from` is in a tally's count just when it's that tally's last.
-      is_counted = @counts(from, cause) and any done in 0..at { @strands(from, done, cause) }
+      is_counted = @counts(from, cause)
+        and any done in 0..at { @is_stranding_link(from, done, cause) }
       if tallies.get(cause) is some(tally) {
         (tally.last_from == from) == is_counted
           and tally.state_count == @count_by(cause, from) + if is_counted { 1 } else { 0 }

@@ -110,9 +110,11 @@ pub proof fn Chart.has_every_way(self, logic: Logic, from: Size, target: State, 
     } by {
       next = @links[from][at]
       @has_every_way(logic, next, target, clicks - 1)
-      prove every open in @links.size..@states.size {
+      prove every unexplored in @links.size..@states.size {
         every fewer in 0..clicks - 1 {
-          if reaches_in(@links, next, open, fewer) { reaches_in(@links, from, open, fewer + 1) }
+          if reaches_in(@links, next, unexplored, fewer) {
+            reaches_in(@links, from, unexplored, fewer + 1)
+          }
         }
       }
     }
@@ -124,7 +126,7 @@ pub proof fn Chart.has_every_way(self, logic: Logic, from: Size, target: State, 
 // The links lead from a state to the target, or else to a state that's open.
 pub spec fn Chart.heads_for(self, from: Size, target: State) -> Bool {
   any id in 0..@states.size {
-    reaches(@links, from, id) and (id >= @links.size or @states.key_at(id) == target)
+    reaches(@links, from, id) and (@is_open(id) or @states.key_at(id) == target)
   }
 }
 
