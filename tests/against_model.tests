@@ -102,6 +102,9 @@ test "reports by mistake agree with the model on many forms" { compare_mistakes(
 // This one tries other forms each time in a long run.
 test "reports by mistake agree with the model on any form" (seed: Int) { compare_mistakes(seed) }
 
+// This seed accepts an arrow that leads from an ending into a trap.
+test "the model agrees that an arrow out of an ending is no mistake" { compare_mistakes(1040) }
+
 fn compare_mistakes(seed: Int) {
   var rng = random.new(seed)
   arrows = if rng.below(2) == 0 { random_arrows(edit rng) } else { tangled_arrows(edit rng) }
@@ -142,7 +145,8 @@ fn check_what_is_missing(summary: MistakeReport, arrows: [Arrow], start: State) 
   for entry in summary.accepted_not_found {
     place = "on {entry.screen}, by {entry.action}"
     if lines.has("Accepted but not found {place}") {
-      expect plain_strandings(arrows, every_state, start).all(click => click.cause != entry)
+      before_endings = every_state.filter(state => not state.is_ending)
+      expect plain_strandings(arrows, before_endings, start).all(click => click.cause != entry)
     }
 
     expect lines.has("Accepted but not found {place}") == (summary.unknown_count == 0)
