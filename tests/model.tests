@@ -6,35 +6,95 @@ import ../mistake_report { Cause, Mistake, MistakeReport }
 import ../routes { Route }
 import ../verdicts { Verdict }
 import ../ways { Way }
-import ./random_forms { names }
 
-// The fewest clicks from one state to each that it reaches, if only some states may be left.
-pub fn distances(arrows: [Arrow], start: State, may_leave: fn(State) -> Bool) -> Map<State, Int> {
+// A form, and the states whose actions a search tried. Only those may be left.
+pub data Model { arrows: List<Arrow>, start: State, explored: List<State> }
+
+// A route as the positions of its arrows. The better of two is the lesser: the shorter, or else the
+// one whose actions were listed first.
+pub data RankedRoute { size: Int, positions: List<Int> }
+
+pub RankedRoute is Ordered
+
+fn RankedRoute.then(self, position: Int) -> RankedRoute {
+  RankedRoute { size: @size + 1, positions: @positions + [position] }
+}
+
+// The same form with all of it explored, whose answers say what's really so.
+pub fn Model.whole(self) -> Model {
+  anywhere = Model { ..self, explored: @arrows.map(arrow => named(arrow.from)) }
+  Model { ..self, explored: anywhere.seen().filter(state => not state.is_ending) }
+}
+
+// The fewest clicks from one state to each that it reaches.
+pub fn Model.distances(self, start: State) -> Map<State, Int> {
   var fewest = Map.of_pairs([(start, 0)])
-  for _ in names {
-    for arrow in arrows {
+  loop {
+    var has_changed = false
+    for arrow in @arrows {
       (from, to) = (named(arrow.from), named(arrow.to))
-      if from.is_ending or not may_leave(from) { continue }
+      if from.is_ending or not @explored.has(from) { continue }
       clicks = (fewest.get(from) else continue) + 1
       if fewest.get(to) is some(known) and known <= clicks { continue }
       fewest[to] = clicks
+      has_changed = true
     }
-  }
 
-  fewest
+    if not has_changed { return fewest }
+  }
 }
 
-pub fn plain_verdict(arrows: [Arrow], explored: [State], state: State) -> Verdict {
-  reachable = distances(arrows, state, each => explored.has(each)).keys()
+// The states that the search should have found.
+pub fn Model.seen(self) -> List<State> { @distances(@start).keys() }
+
+pub fn Model.verdict_of(self, state: State) -> Verdict {
+  reachable = @distances(state).keys()
   if reachable.any(each => each.is_ending) { return :can_finish }
-  if reachable.all(each => explored.has(each)) { :trap } else { :unknown }
+  if reachable.all(each => @explored.has(each)) { :trap } else { :unknown }
+}
+
+// These are in no particular order.
+pub fn Model.states_with(self, verdict: Verdict) -> List<State> {
+  @seen().filter(state => @verdict_of(state) == verdict)
+}
+
+pub fn Model.unreached(self, listed: [Text]) -> List<Text> {
+  seen = @seen()
+  listed.filter(name => seen.all(state => state.screen != name))
+}
+
+// The best route from one state to each that it reaches.
+pub fn Model.best_routes(self, start: State) -> Map<State, RankedRoute> {
+  var best = Map.of_pairs([(start, RankedRoute { size: 0, positions: [] })])
+  loop {
+    var has_changed = false
+    for at, arrow in @arrows {
+      (from, to) = (named(arrow.from), named(arrow.to))
+      if from.is_ending or not @explored.has(from) { continue }
+      route = (best.get(from) else continue).then(at)
+      if best.get(to) is some(known) and known <= route { continue }
+      best[to] = route
+      has_changed = true
+    }
+
+    if not has_changed { return best }
+  }
+}
+
+// The route that should be reported for each state, which is its best in the whole form.
+pub fn Model.routes_from_start(self) -> Map<State, RankedRoute> { @whole().best_routes(@start) }
+
+pub fn Model.route_by(self, start: State, ranked: RankedRoute) -> Route {
+  clicks =
+    ranked.positions.map(at => Click { action: @arrows[at].action, state: named(@arrows[at].to) })
+  Route { start, clicks }
 }
 
 // Makes a route's clicks by the arrows alone, and returns every state on the way.
-pub fn follow(arrows: [Arrow], route: Route) -> List<State> {
+pub fn Model.follow(self, route: Route) -> List<State> {
   var states: List<State> = [route.start]
   for at, click in route.clicks {
-    arrow = arrows.first_where(
+    arrow = @arrows.first_where(
       each => named(each.from) == states[at] and each.action == click.action
     ) else panic("a route only has actions that are offered")
     states.push(named(arrow.to))
@@ -43,65 +103,38 @@ pub fn follow(arrows: [Arrow], route: Route) -> List<State> {
   states
 }
 
-// The route that should be reported for each state: the shortest, and among those, the one whose
-// actions were listed first. Each is given as its size and its arrows' positions, so the best of
-// two is the lesser.
-pub fn best_routes(arrows: [Arrow], start: State) -> Map<State, (Int, List<Int>)> {
-  var best = Map<State, (Int, List<Int>)>()
-  best[start] = (0, [])
-  for _ in names {
-    for at, arrow in arrows {
-      (from, to) = (named(arrow.from), named(arrow.to))
-      if from.is_ending { continue }
-      (size, positions) = best.get(from) else continue
-      route: (Int, List<Int>) = (size + 1, positions + [at])
-      if best.get(to) is some(known) and known <= route { continue }
-      best[to] = route
-    }
-  }
+// A click that strands a person, with the best route that ends in it.
+pub data Stranding { cause: Cause, from: State, is_sure: Bool, route: RankedRoute }
 
-  best
+fn cause_of(arrow: Arrow) -> Cause {
+  Cause { screen: named(arrow.from).screen, action: arrow.action }
 }
 
-// Makes a route of the arrows at some positions.
-pub fn route_by(arrows: [Arrow], start: State, positions: [Int]) -> Route {
-  clicks = positions.map(at => Click { action: arrows[at].action, state: named(arrows[at].to) })
-  Route { start, clicks }
-}
-
-// A click that strands a person, with the best route that ends in it, as `best_routes` gives them.
-pub data Stranding { cause: Cause, from: State, is_sure: Bool, route: (Int, List<Int>) }
-
-pub fn plain_strandings(arrows: [Arrow], explored: [State], start: State) -> List<Stranding> {
-  best = best_routes(arrows, start)
+pub fn Model.strandings(self) -> List<Stranding> {
+  best = @routes_from_start()
   var strandings = List<Stranding>()
-  for at, arrow in arrows {
+  for at, arrow in @arrows {
     from = named(arrow.from)
-    if not explored.has(from) { continue }
-    before = plain_verdict(arrows, explored, from)
-    if before == :trap or plain_verdict(arrows, explored, named(arrow.to)) != :trap { continue }
+    if not @explored.has(from) { continue }
+    before = @verdict_of(from)
+    if before == :trap or @verdict_of(named(arrow.to)) != :trap { continue }
     strandings.push(Stranding {
-      cause: Cause { screen: from.screen, action: arrow.action },
+      cause: cause_of(arrow),
       from,
       is_sure: before == :can_finish,
-      route: (best[from].0 + 1, best[from].1 + [at]),
+      route: best[from].then(at),
     })
   }
 
   strandings
 }
 
-pub fn plain_mistakes(
-  arrows: [Arrow],
-  explored: [State],
-  start: State,
-  accepted: [Cause],
-) -> List<Mistake> {
-  if plain_verdict(arrows, explored, start) == :trap {
-    route = Route { start, clicks: [] }
+fn Model.mistakes(self, accepted: [Cause]) -> List<Mistake> {
+  if @verdict_of(@start) == :trap {
+    route = Route { start: @start, clicks: [] }
     return [
       Mistake {
-        screen: start.screen,
+        screen: @start.screen,
         action: none,
         is_sure: true,
         is_accepted: false,
@@ -111,8 +144,8 @@ pub fn plain_mistakes(
     ]
   }
 
-  var ranked = List<((Int, List<Int>), Mistake)>()
-  for cause, clicks in plain_strandings(arrows, explored, start).group_by(click => click.cause) {
+  var ranked = List<(RankedRoute, Mistake)>()
+  for cause, clicks in @strandings().group_by(click => click.cause) {
     is_sure = clicks.any(click => click.is_sure)
     counted = clicks.filter(click => click.is_sure == is_sure)
     best = counted.map(click => click.route).min() else panic("a mistake counts a click")
@@ -122,7 +155,7 @@ pub fn plain_mistakes(
       is_sure,
       is_accepted: accepted.has(cause),
       state_count: Set.of(counted.map(click => click.from)).size,
-      route: route_by(arrows, start, best.1),
+      route: @route_by(@start, best),
     }
 
     ranked.push((best, mistake))
@@ -131,19 +164,12 @@ pub fn plain_mistakes(
   ranked.sorted_by(pair => pair.0).map(pair => pair.1)
 }
 
-pub fn plain_report(
-  arrows: [Arrow],
-  explored: [State],
-  start: State,
-  listed: [Text],
-  accepted: [Cause],
-) -> MistakeReport {
-  seen = distances(arrows, start, state => explored.has(state)).keys()
-  mistakes = plain_mistakes(arrows, explored, start, accepted)
-  unknown = seen.filter(state => plain_verdict(arrows, explored, state) == :unknown)
-  best = best_routes(arrows, start)
+pub fn Model.report_by_mistake(self, listed: [Text], accepted: [Cause]) -> MistakeReport {
+  mistakes = @mistakes(accepted)
+  unknown = @states_with(:unknown)
+  best = @routes_from_start()
   to_nearest = unknown.map(state => best[state]).min()
-  unreached_screens = listed.filter(name => seen.all(state => state.screen != name))
+  unreached_screens = @unreached(listed)
   var accepted_not_found = List<Cause>()
   for entry in accepted {
     if mistakes.any(each => each.screen == entry.screen and each.action == entry.action) {
@@ -163,36 +189,30 @@ pub fn plain_report(
     } else {
       :passed
     },
-    state_count: seen.size,
+    state_count: @seen().size,
     mistakes,
     accepted_not_found,
     unknown_count: unknown.size,
-    unknown_route: to_nearest.map(route => route_by(arrows, start, route.1)),
+    unknown_route: to_nearest.map(route => @route_by(@start, route)),
     unreached_screens,
   }
 }
 
 // Follows every click that isn't accepted. Returns whether that leaves a person unable to finish.
-pub fn strands_without(arrows: [Arrow], start: State, accepted: [Cause]) -> Bool {
-  others = arrows.filter(arrow => not accepted.has(Cause {
-    screen: named(arrow.from).screen,
-    action: arrow.action,
-  }))
-
-  distances(others, start, _ => true)
-    .keys()
-    .any(state => not distances(arrows, state, _ => true).keys().any(each => each.is_ending))
+pub fn Model.strands_without(self, accepted: [Cause]) -> Bool {
+  whole = @whole()
+  careful = Model { ..whole, arrows: @arrows.filter(arrow => not accepted.has(cause_of(arrow))) }
+  careful.seen().any(state => whole.verdict_of(state) != :can_finish)
 }
 
-// The best of the routes from a state to each ending, if only the explored states may be left.
-pub fn plain_way(arrows: [Arrow], explored: [State], state: State) -> Way? {
-  known = arrows.filter(arrow => explored.has(named(arrow.from)))
-  (_, positions) = try best_routes(known, state)
-    .filter_map((end, best) => if end.is_ending { best } else { none })
+// The best of the routes from a state to each ending.
+pub fn Model.way_to_finish(self, state: State) -> Way? {
+  if not @seen().has(state) { return none }
+  best = try @best_routes(state)
+    .filter_map((end, route) => if end.is_ending { route } else { none })
     .min()
-  route = route_by(known, state, positions)
-  is_in_doubt = distances(arrows, state, each => explored.has(each)).any(
-    (other, away) => not other.is_ending and not explored.has(other) and positions.size - away >= 2
+  is_in_doubt = @distances(state).any(
+    (other, away) => not other.is_ending and not @explored.has(other) and best.size - away >= 2
   )
-  Way { route, is_known_quickest: not is_in_doubt }
+  Way { route: @route_by(state, best), is_known_quickest: not is_in_doubt }
 }
