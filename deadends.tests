@@ -15,7 +15,7 @@ test "a budget that's just enough settles every state" with Form = stranding_for
   expect Form.actions.calls.size == 4
 }
 
-test "one less leaves the trap unknown" with Form = stranding_form() {
+test "a budget that's one short leaves the trap unknown" with Form = stranding_form() {
   found = explore(named("home"), 3)
   expect found.states_with(:trap) == []
   expect found.states_with(:unknown) == [named("home/again"), named("check")]
@@ -28,7 +28,8 @@ test "a budget of nothing asks the form nothing" with Form = stranding_form() {
   expect Form.actions never called
 }
 
-test "an ending that's still in line counts" with Form = ArrowForm(["a on b", "a submit done"]) {
+test "an ending that's still in line when the budget runs out is a way to finish"
+    with Form = ArrowForm(["a on b", "a submit done"]) {
   found = explore(named("a"), 1)
   expect found.states_with(:can_finish) == [named("a"), named("done")]
   expect found.states_with(:unknown) == [named("b")]

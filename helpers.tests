@@ -18,6 +18,11 @@ pub fn ArrowForm.new(lines: [Str]) -> ArrowForm {
   }
 }
 
+// Returns the form with more arrows, which are listed after its own.
+pub fn ArrowForm.plus(self, lines: [Str]) -> ArrowForm {
+  ArrowForm { arrows: @arrows + ArrowForm(lines).arrows }
+}
+
 pub ArrowForm is Form {
   fn actions(self, state: State) -> List<Text> {
     @arrows.filter(arrow => named(arrow.from) == state).map(arrow => arrow.action)
@@ -47,5 +52,17 @@ pub fn stranding_form() -> ArrowForm {
     "rent back home/again",
     "home/again start check",
     "check back home/again",
+  ])
+}
+
+// Going back makes the payment expire, and then it's always refused.
+pub fn expiring_form() -> ArrowForm {
+  ArrowForm([
+    "details continue payment",
+    "payment pay done",
+    "payment back details/expired",
+    "details/expired continue payment/expired",
+    "payment/expired pay payment/expired",
+    "payment/expired back details/expired",
   ])
 }

@@ -38,7 +38,7 @@ test "every default ignorable character is escaped" {
   }
 }
 
-test "a mark that can be seen stays as it is" {
+test "an accent or other mark that can be seen isn't escaped" {
   name = each("e\u{301}", "1\u{20e3}", "\u{915}\u{93f}", "\u{5d1}\u{5bc}", "\u{1100}\u{1161}")
   expect shown(name) == name and quoted(name) == "\"{name}\""
 }

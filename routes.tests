@@ -14,7 +14,7 @@ test "a route replays on the form that it came from" with Form = ArrowForm(["a o
   expect replay(recorded()) succeeds
 }
 
-test "the same screen with other answers isn't enough"
+test "a route diverges if it comes to the same screen with other answers"
     with Form = ArrowForm(["a on b", "b on c/2"]) {
   expect replay(recorded()) fails Diverged { at: 1, reached: some(State { screen: "c", .. }), .. }
 }
@@ -23,7 +23,8 @@ test "a route that strays and comes back diverges" with Form = ArrowForm(["a on 
   expect replay(recorded()) fails Diverged { at: 0, reached: some(State { screen: "x", .. }), .. }
 }
 
-test "an action that isn't offered isn't tried" with Form = ArrowForm(["a on b", "b back a"]) {
+test "a replay doesn't try an action that isn't offered"
+    with Form = ArrowForm(["a on b", "b back a"]) {
   expect replay(recorded()) fails Diverged { at: 1, reached: none, .. }
   expect Form.next.calls.size == 1
 }
@@ -44,7 +45,7 @@ test "a route can't go on past an ending" with Form = ArrowForm(["a on done", "d
   expect Form.actions.calls.map(call => call.args.state) == [named("a")]
 }
 
-test "the message counts clicks from 1" {
+test "a divergence's message counts clicks from 1" {
   refused = Diverged { route: recorded(), at: 1, reached: none }
   strayed = Diverged { ..refused, reached: named("x") }
   expect "{refused}" == "a route didn't replay: click 2 isn't offered"

@@ -17,7 +17,7 @@ test "a trap is still a trap when some other state is open" {
   expect judge([[1, 2], [1]], [false, false, false]) == [:unknown, :trap, :unknown]
 }
 
-test "one way to finish is enough, whatever else is unexplored" {
+test "a state with one way to an ending can finish, whatever else is unexplored" {
   expect judge([[1, 2]], [false, false, true]) == [:can_finish, :unknown, :can_finish]
 }
 

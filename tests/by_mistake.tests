@@ -2,7 +2,7 @@
 
 import ../deadends
 import ../form { Form, State }
-import ../helpers { ArrowForm, named }
+import ../helpers { ArrowForm, actions_of, expiring_form, named }
 import ../mistake_report { Cause, Mistake, MistakeReport }
 import ../routes { Diverged, Route }
 
@@ -11,13 +11,13 @@ fn report_on(budget: u64 = 100, screens: [Text] = [], accepted: [Cause] = []) ->
   deadends.explore(named("a"), budget).report_by_mistake(screens, accepted)
 }
 
-fn on(screen: Str, action: Str) -> Cause { Cause { screen, action } }
+fn cause(screen: Str, action: Str) -> Cause { Cause { screen, action } }
 
 // Gives each mistake's screen, action and count, whether it's sure, and its route's actions.
 fn outline(summary: MistakeReport) -> List<Text> {
   summary.mistakes.map(mistake => {
     kind = if mistake.is_sure { "sure" } else { "possible" }
-    actions = mistake.route.clicks.map(click => click.action).join(" ")
+    actions = actions_of(mistake.route).join(" ")
     "{mistake.screen} {mistake.action else "-"}: {mistake.state_count} {kind}, by {actions}"
   })
 }
@@ -111,11 +111,12 @@ test "a click that isn't counted doesn't move its mistake up"
 test "a start that's a trap is the only mistake, and can't be accepted"
     with Form = ArrowForm(["a go b"]) {
   route = Route { start: named("a"), clicks: [] }
-  summary = report_on(accepted: [on("a", "go"), on("a", "")])
+  summary = report_on(accepted: [cause("a", "go"), cause("a", "")])
   expect summary.mistakes == [
     Mistake { screen: "a", action: none, is_sure: true, is_accepted: false, state_count: 0, route },
   ]
-  expect summary.outcome == :failed and summary.accepted_not_found == [on("a", "go"), on("a", "")]
+  expect summary.outcome == :failed
+    and summary.accepted_not_found == [cause("a", "go"), cause("a", "")]
 }
 
 test "with no mistake, the budget and the screens decide" with Form = ArrowForm(["a send done"]) {
@@ -130,43 +131,47 @@ test "there's no report if a mistake's last click doesn't replay" with Form = tw
   found = deadends.explore(named("a"), 100)
   with Form = ArrowForm(["a go b", "a skip stuck", "b quit a", "b send done"]) {
     expect found.report_by_mistake([], []) fails Diverged { at: 1, .. }
-    expect found.report_by_mistake([], [on("b", "quit")]) fails Diverged { at: 1, .. }
+    expect found.report_by_mistake([], [cause("b", "quit")]) fails Diverged { at: 1, .. }
   }
 }
 
 test "a form passes once all its mistakes are accepted" with Form = two_ways_in() {
   found = deadends.explore(named("a"), 100)
-  expect found.report_by_mistake([], [on("a", "skip")]).outcome == :failed
+  expect found.report_by_mistake([], [cause("a", "skip")]).outcome == :failed
 
-  summary = found.report_by_mistake([], [on("b", "quit"), on("a", "skip")])
+  summary = found.report_by_mistake([], [cause("b", "quit"), cause("a", "skip")])
   expect summary.outcome == :passed and summary.mistakes.all(mistake => mistake.is_accepted)
   expect outline(summary) == outline(report_on())
   expect found.verdict_of(named("stuck")) == :trap
 }
 
 test "an entry that matches nothing fails a form" with Form = two_ways_in() {
-  stale = each(on("a", "go"), on("a", "quit"), on("A", "skip"), on("a", "skip "), on("skip", "a"))
-  summary =
-    report_on(accepted: [on("z", "z"), on("a", "skip"), stale, on("b", "quit"), on("z", "z")])
-  expect summary.outcome == :failed and summary.accepted_not_found == [on("z", "z"), stale]
-  expect report_on(accepted: [on("a", "skip"), on("b", "quit"), stale]).outcome == :failed
+  stale = each(
+    cause("a", "go"),
+    cause("a", "quit"),
+    cause("A", "skip"),
+    cause("a", "skip "),
+    cause("skip", "a"),
+  )
+  summary = report_on(accepted: [
+    cause("z", "z"),
+    cause("a", "skip"),
+    stale,
+    cause("b", "quit"),
+    cause("z", "z"),
+  ])
+  expect summary.outcome == :failed and summary.accepted_not_found == [cause("z", "z"), stale]
+  expect report_on(accepted: [cause("a", "skip"), cause("b", "quit"), stale]).outcome == :failed
 }
 
-test "a short budget is inconclusive, whatever is accepted" with Form = long_way_down() {
-  expect report_on(3, accepted: [on("b", "drop")]).outcome == :inconclusive
-  expect report_on(3, ["d"], [on("b", "drop"), on("a", "left")]).outcome == :inconclusive
-  expect report_on(100, accepted: [on("b", "drop")]).outcome == :failed
+test "a short budget makes the report by mistake inconclusive, whatever is accepted"
+    with Form = long_way_down() {
+  expect report_on(3, accepted: [cause("b", "drop")]).outcome == :inconclusive
+  expect report_on(3, ["d"], [cause("b", "drop"), cause("a", "left")]).outcome == :inconclusive
+  expect report_on(100, accepted: [cause("b", "drop")]).outcome == :failed
 }
 
-test "the text shows which answer went stale"
-    with Form = ArrowForm([
-      "details continue payment",
-      "payment pay done",
-      "payment back details/expired",
-      "details/expired continue payment/expired",
-      "payment/expired pay payment/expired",
-      "payment/expired back details/expired",
-    ]) {
+test "the text shows which answer went stale" with Form = expiring_form() {
   expect "{deadends.explore(named("details"), 100).report_by_mistake([], [])}" == """
     failed: found 5 states
 
@@ -180,24 +185,13 @@ test "the text shows which answer went stale"
 }
 
 test "a form passes if people can give up, so the samples should leave that out" {
-  paying = ArrowForm([
-    "details continue payment",
-    "payment pay done",
-    "payment back details/expired",
-    "payment withdraw done/w",
-    "details/expired continue payment/expired",
-    "payment/expired pay payment/expired",
-    "payment/expired back details/expired",
-    "payment/expired withdraw done/w",
-  ])
-
-  with Form = paying {
+  with Form = expiring_form().plus(["payment withdraw done/w", "payment/expired withdraw done/w"]) {
     found = deadends.explore(named("details"), 100)
     expect found.report_by_mistake([], []).outcome == :passed
     expect found.report([]).outcome == :passed
   }
 
-  with Form = ArrowForm { arrows: paying.arrows.filter(arrow => arrow.action != "withdraw") } {
+  with Form = expiring_form() {
     summary = deadends.explore(named("details"), 100).report_by_mistake([], [])
     expect summary.outcome == :failed
     expect outline(summary) == ["payment back: 1 sure, by continue back"]
@@ -205,7 +199,7 @@ test "a form passes if people can give up, so the samples should leave that out"
 }
 
 test "an accepted mistake takes one line" with Form = two_ways_in() {
-  expect "{report_on(accepted: [on("b", "quit"), on("a", "skip")])}" == """
+  expect "{report_on(accepted: [cause("b", "quit"), cause("a", "skip")])}" == """
     passed: found 4 states
 
     Accepted mistake on a, by skip (1 state)
@@ -214,22 +208,23 @@ test "an accepted mistake takes one line" with Form = two_ways_in() {
 }
 
 test "mistakes that aren't accepted are printed first" with Form = two_ways_in() {
-  expect "{report_on(100, ["help"], [on("a", "go"), on("a", "skip"), on("a", "go")])}" == """
-    failed: found 4 states
+  expect "{report_on(100, ["help"], [cause("a", "go"), cause("a", "skip"), cause("a", "go")])}"
+    == """
+      failed: found 4 states
 
-    Mistake on b, by quit (1 state):
-      start on a
-      1. go -> b
-      2. quit -> stuck  (no way to finish from here on)
-      saved before: ""
-      saved after: ""
+      Mistake on b, by quit (1 state):
+        start on a
+        1. go -> b
+        2. quit -> stuck  (no way to finish from here on)
+        saved before: ""
+        saved after: ""
 
-    Accepted mistake on a, by skip (1 state)
+      Accepted mistake on a, by skip (1 state)
 
-    Accepted but not found on a, by go
+      Accepted but not found on a, by go
 
-    Never reached: help
-    """
+      Never reached: help
+      """
 }
 
 test "the text says when a mistake is only possible" with Form = long_way_down() {
@@ -248,7 +243,7 @@ test "the text says when a mistake is only possible" with Form = long_way_down()
       1. left -> b  (no known way to finish)
     """
 
-  expect "{report_on(3, ["d"], [on("a", "left"), on("b", "drop"), on("c", "on")])}" == """
+  expect "{report_on(3, ["d"], [cause("a", "left"), cause("b", "drop"), cause("c", "on")])}" == """
     inconclusive: found 5 states
 
     Accepted possible mistake on b, by drop (1 state)
@@ -265,7 +260,7 @@ test "the text says when a mistake is only possible" with Form = long_way_down()
 }
 
 test "a mistake at the start has no saved bytes to show" with Form = ArrowForm(["a go b"]) {
-  expect "{report_on(accepted: [on("a", "go")])}" == """
+  expect "{report_on(accepted: [cause("a", "go")])}" == """
     failed: found 2 states
 
     Mistake at the start:
@@ -279,7 +274,7 @@ test "a form that starts at an ending has no mistake to accept"
     with Form = ArrowForm(["done on a"]) {
   found = deadends.explore(named("done"), 0)
   expect "{found.report_by_mistake([], [])}" == "passed: found 1 state"
-  expect "{found.report_by_mistake([], [on("done", "on")])}" == """
+  expect "{found.report_by_mistake([], [cause("done", "on")])}" == """
     failed: found 1 state
 
     Accepted but not found on done, by on
@@ -313,7 +308,7 @@ test "the text says where the unknown states begin" with Form = CountingForm {} 
     """
 }
 
-test "they may begin at the start" with Form = CountingForm {} {
+test "the text marks the start if that is the nearest unknown state" with Form = CountingForm {} {
   expect "{deadends.explore(named("details"), 0).report_by_mistake([], [])}" == """
     inconclusive: found 1 state
 
@@ -331,7 +326,7 @@ test "there's no report if the route to an unknown state doesn't replay"
 
 test "an accepted mistake doesn't look mended when the budget ran out"
     with Form = ArrowForm(["a go b", "a send done", "b drop stuck", "b send done"]) {
-  expect "{report_on(1, accepted: [on("b", "drop")])}" == """
+  expect "{report_on(1, accepted: [cause("b", "drop")])}" == """
     inconclusive: found 3 states
 
     Accepted but not found within the budget: on b, by drop
@@ -341,7 +336,7 @@ test "an accepted mistake doesn't look mended when the budget ran out"
       1. go -> b  (no known way to finish)
     """
 
-  summary = report_on(100, accepted: [on("b", "drop"), on("a", "go")])
+  summary = report_on(100, accepted: [cause("b", "drop"), cause("a", "go")])
   expect summary.outcome == :failed and summary.unknown_route is none
   expect "{summary}".lines().last() == "Accepted but not found on a, by go"
 }

@@ -31,7 +31,7 @@ test "an unreached screen fails a form" with Form = ArrowForm(["a on done", "los
   expect summary.outcome == :failed and summary.unreached_screens == ["lost", "gone"]
 }
 
-test "a short budget is inconclusive" with Form = stranding_form() {
+test "a short budget makes the report by screen inconclusive" with Form = stranding_form() {
   summary = explore(named("home"), 2).report(["check"])
   expect summary.outcome == :inconclusive and summary.traps == []
   expect summary.unknown.map(finding => finding.screen) == ["home"]
@@ -50,7 +50,8 @@ test "a form that starts at an ending passes" with Form = ArrowForm(["done on a"
     == Report { outcome: :passed, state_count: 1, traps: [], unknown: [], unreached_screens: [] }
 }
 
-test "an action that's listed twice counts once" with Form = ArrowForm(["a on b", "a on b"]) {
+test "a finding counts a trap once, even if its action is listed twice"
+    with Form = ArrowForm(["a on b", "a on b"]) {
   summary = explore(named("a"), 2).report([])
   expect summary.state_count == 2 and summary.unknown == []
   expect summary.traps.map(finding => (finding.screen, finding.state_count)) == [("a", 1), ("b", 1)]

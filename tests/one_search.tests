@@ -2,7 +2,7 @@
 
 import ../deadends
 import ../form { Form, State }
-import ../helpers { ArrowForm, named }
+import ../helpers { ArrowForm, actions_of, named }
 
 test "of two unknown states that are equally near, both reports put the same one first"
     with Form = ArrowForm([
@@ -56,9 +56,9 @@ test "exploring the last open state settles both a mistake and the quickest way"
   unsure = short.report_by_mistake([], [])
   expect unsure.outcome == :inconclusive and unsure.mistakes == [] and unsure.unknown_count == 1
   route = unsure.unknown_route else panic("a state is unknown")
-  expect route.clicks.map(click => click.action) == ["go", "on", "drop"]
+  expect actions_of(route) == ["go", "on", "drop"]
   way = short.way_to_finish(named("c")) else panic("a person can go back")
-  expect way.route.clicks.map(click => click.action) == ["back", "back", "send"]
+  expect actions_of(way.route) == ["back", "back", "send"]
   expect not way.is_known_quickest
 
   enough = deadends.explore(named("a"), 4)

@@ -41,14 +41,18 @@ fn random_name(edit rng: random.Rng) -> Text {
   name
 }
 
-fn on(screen: Str) -> State { State { screen, saved: [], is_ending: false } }
+// Unlike `named`, this takes any text as a screen.
+fn state_on(screen: Str) -> State { State { screen, saved: [], is_ending: false } }
 
 fn random_findings(edit rng: random.Rng) -> List<Finding> {
   var findings = List<Finding>()
   for _ in 0..rng.below(3) {
-    var route = Route { start: on(random_name(edit rng)), clicks: [] }
+    var route = Route { start: state_on(random_name(edit rng)), clicks: [] }
     for _ in 0..rng.below(3) {
-      route.clicks.push(Click { action: random_name(edit rng), state: on(random_name(edit rng)) })
+      route.clicks.push(Click {
+        action: random_name(edit rng),
+        state: state_on(random_name(edit rng)),
+      })
     }
 
     turning_point = rng.below(route.clicks.size + 1)
@@ -109,13 +113,13 @@ fn Reader.read_findings(edit self, heading: Str, warning: Str) -> List<Finding> 
   while @skip("\n\n{heading} on ") {
     screen = @read_name(" (1 state):\n")
     expect @skip(" (1 state):\n  start on ")
-    var route = Route { start: on(@read_name(warning)), clicks: [] }, marked = List<Size>()
+    var route = Route { start: state_on(@read_name(warning)), clicks: [] }, marked = List<Size>()
     loop {
       if @skip(warning) { marked.push(route.clicks.size) }
       if not @skip("\n  {route.clicks.size + 1}. ") { break }
       action = @read_name(" -> ")
       expect @skip(" -> ")
-      route.clicks.push(Click { action, state: on(@read_name(warning)) })
+      route.clicks.push(Click { action, state: state_on(@read_name(warning)) })
     }
 
     [turning_point] = marked else panic("one step has the warning")
@@ -162,7 +166,7 @@ fn read_back(seed: Int) {
 
 test "the screen where a route diverged reads back as it was" {
   screen = pieces[each(0..pieces.size)] + pieces[each(0..pieces.size)]
-  text = "{Diverged { route: Route { start: on("a"), clicks: [] }, at: 0, reached: on(screen) }}"
+  text = "{Diverged { route: Route { start: state_on("a"), clicks: [] }, at: 0, reached: state_on(screen) }}"
   expect is_all_visible(text)
 
   var reader = Reader { rest: text }

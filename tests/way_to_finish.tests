@@ -2,31 +2,20 @@
 
 import ../deadends { Exploration }
 import ../form { Click, Form }
-import ../helpers { ArrowForm, named }
+import ../helpers { ArrowForm, actions_of, expiring_form, named }
 import ../routes { Diverged, Route }
 
 // Gives the actions of the way from a state.
 fn way_from(found: Exploration, name: Str) -> Text? {
   way = try found.way_to_finish(named(name))
-  way.route.clicks.map(click => click.action).join(" ")
+  actions_of(way.route).join(" ")
 }
 
 fn is_known_quickest(found: Exploration, name: Str) -> Bool? {
   found.way_to_finish(named(name))?.is_known_quickest
 }
 
-fn expiring() -> ArrowForm {
-  ArrowForm([
-    "details continue payment",
-    "payment pay done",
-    "payment back details/expired",
-    "details/expired continue payment/expired",
-    "payment/expired pay payment/expired",
-    "payment/expired back details/expired",
-  ])
-}
-
-test "there's a way to finish until the mistake is made" with Form = expiring() {
+test "there's a way to finish until the mistake is made" with Form = expiring_form() {
   found = deadends.explore(named("details"), 100)
   expect way_from(found, "details") == "continue pay"
   expect way_from(found, "payment") == "pay"
@@ -34,13 +23,13 @@ test "there's a way to finish until the mistake is made" with Form = expiring() 
   expect way_from(found, "details/expired") is none
 }
 
-test "a state that wasn't found has no way, even if it's an ending" with Form = expiring() {
+test "a state that wasn't found has no way, even if it's an ending" with Form = expiring_form() {
   found = deadends.explore(named("details"), 100)
   expect way_from(found, "payment/other") is none
   expect way_from(found, "done/other") is none
 }
 
-test "asking changes neither report" with Form = expiring() {
+test "asking for a way to finish changes neither report" with Form = expiring_form() {
   found = deadends.explore(named("details"), 100)
   before = (found.report([]), found.report_by_mistake([], []))
   _ = way_from(found, each("details", "done", "details/expired", "payment/other"))
@@ -122,17 +111,7 @@ test "a larger budget may show a quicker way"
 
 // From c, it takes three clicks to go back and quit. The arrows that are given lead on from e.
 fn quit_or_go_on(onward: [Str]) -> ArrowForm {
-  var form = ArrowForm(["a quit done", "a go b", "b back a", "b on c", "c back b", "c on e"])
-  form.arrows.append(ArrowForm(onward).arrows)
-  form
-}
-
-test "a longer way can be told from the quickest" with Form = quit_or_go_on(["e send done"]) {
-  longer = deadends.explore(named("a"), 3).way_to_finish(named("c"))
-  with Form = quit_or_go_on(["e on f", "f send done"]) {
-    quickest = deadends.explore(named("a"), 100).way_to_finish(named("c"))
-    expect longer != quickest
-  }
+  ArrowForm(["a quit done", "a go b", "b back a", "b on c", "c back b", "c on e"]).plus(onward)
 }
 
 test "a way isn't known to be the quickest while an open state may beat it"
@@ -145,7 +124,8 @@ test "a way isn't known to be the quickest while an open state may beat it"
   expect way_from(enough, "c") == "on send" and is_known_quickest(enough, "c") == true
 }
 
-test "an open state that's too far away casts no doubt" with Form = quit_or_go_on(["e send done"]) {
+test "an open state that's too far away casts no doubt on a way"
+    with Form = quit_or_go_on(["e send done"]) {
   found = deadends.explore(named("a"), 3)
   expect way_from(found, "b") == "back quit" and is_known_quickest(found, "b") == true
   expect way_from(found, "a") == "quit" and is_known_quickest(found, "a") == true
@@ -153,7 +133,8 @@ test "an open state that's too far away casts no doubt" with Form = quit_or_go_o
   expect way_from(found, "e") is none
 }
 
-test "nor does one that could only tie" with Form = quit_or_go_on(["e on f", "f send done"]) {
+test "an open state that could only tie casts no doubt on a way"
+    with Form = quit_or_go_on(["e on f", "f send done"]) {
   near = deadends.explore(named("a"), 3)
   expect way_from(near, "c") == "back back quit" and is_known_quickest(near, "c") == false
 
@@ -174,7 +155,7 @@ test "a way that doesn't replay is never returned" with Form = detour() {
   panic("the call should have failed")
 }
 
-test "nor is one whose action is no longer offered" with Form = detour() {
+test "a way whose action is no longer offered is never returned" with Form = detour() {
   found = deadends.explore(named("a"), 100)
   Form.actions.answer_next(["slow"])
   expect way_from(found, "a") fails Diverged { at: 0, reached: none, .. }

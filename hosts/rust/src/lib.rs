@@ -18,7 +18,7 @@ pub fn screens() -> Vec<String> {
 
 #[derive(Clone, Copy, PartialEq)]
 pub enum Portal {
-    /// Has two mistakes, which are marked below.
+    /// Has two faults, which are marked below. One strands people, and one leaves a screen unreached.
     Faulty,
     Mended,
 }
@@ -94,7 +94,7 @@ impl Form for Portal {
                 if answers.home != home {
                     answers.home = home.into();
                     answers.has_document = false;
-                    // The first mistake: the document is dropped, but is never asked for again.
+                    // The first fault: the document is dropped, but is never asked for again.
                     if is_mended {
                         answers.evidence_done = false;
                     }
@@ -105,7 +105,7 @@ impl Form for Portal {
             // Having no costs rules a person out, but once there is evidence of some, it is refused.
             ("rent" | "mortgage", "enter 0") if !answers.evidence_done => "not_eligible",
             ("rent" | "mortgage", "enter 0") => return Ok(state),
-            // The second mistake: nothing leads to the question about the landlord.
+            // The second fault: nothing leads to the question about the landlord.
             ("rent", "enter 650") if is_mended => "landlord",
             ("rent" | "mortgage", "enter 650") | ("landlord", "enter name") => {
                 answers.screen_after_costs()

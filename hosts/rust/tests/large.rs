@@ -1,15 +1,10 @@
 //! Forms with about a million states, to show that nothing recurses or takes quadratic time.
+mod common;
+
 use std::cell::Cell;
 
+use common::on;
 use stet_deadends::{explore, replay, stet::BoxError, Form, Outcome, State};
-
-fn on(screen: &str, saved: Vec<u8>) -> State {
-    State {
-        screen: screen.into(),
-        saved,
-        is_ending: screen == "done",
-    }
-}
 
 /// Asks questions of yes or no, with a way back, and strands those who always said no.
 struct Survey {
@@ -87,7 +82,7 @@ impl Form for Rows {
         let rows = u32::from_le_bytes(state.saved[..].try_into()?) + 1;
         Ok(on(
             if rows < self.limit { "rows" } else { "full" },
-            rows.to_le_bytes().into(),
+            rows.to_le_bytes(),
         ))
     }
 }
@@ -180,7 +175,7 @@ struct Ledger {
 }
 
 fn row(number: u32) -> State {
-    on("row", number.to_string().into())
+    on("row", number.to_string())
 }
 
 fn number_of(row: State) -> Result<u32, BoxError> {

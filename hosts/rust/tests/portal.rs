@@ -1,5 +1,8 @@
+mod common;
+
 use std::{cell::Cell, sync::Barrier, thread};
 
+use common::on;
 use portal::{screens, start, Portal};
 use stet_deadends::{
     explore, replay, stet, stet::BoxError, Cause, Form, Outcome, Route, State, Verdict,
@@ -48,7 +51,7 @@ fn an_error_in_the_form_comes_back_to_the_caller() {
 }
 
 #[test]
-fn the_report_shows_both_mistakes() -> Result<(), BoxError> {
+fn the_report_by_screen_shows_the_traps_and_the_unreached_screen() -> Result<(), BoxError> {
     let report = explore(&start(), 1_000, &Portal::Faulty)?.report(&screens(), &Portal::Faulty)?;
     assert_eq!(report.outcome, Outcome::Failed);
     assert_eq!(report.unreached_screens, ["landlord"]);
@@ -76,7 +79,7 @@ fn the_report_shows_both_mistakes() -> Result<(), BoxError> {
     Ok(())
 }
 
-fn on_home(action: &str) -> Cause {
+fn cause_on_home(action: &str) -> Cause {
     Cause {
         screen: "home".into(),
         action: action.into(),
@@ -87,7 +90,7 @@ fn on_home(action: &str) -> Cause {
 fn the_report_by_mistake_shows_the_answer_that_was_dropped() -> Result<(), BoxError> {
     let form = Portal::Faulty;
     let found = explore(&start(), 1_000, &form)?;
-    let report = found.report_by_mistake(&screens(), &[on_home("rent")], &form)?;
+    let report = found.report_by_mistake(&screens(), &[cause_on_home("rent")], &form)?;
     assert_eq!(
         report.to_string(),
         r#"failed: found 23 states
@@ -147,7 +150,7 @@ fn a_way_to_finish_may_rule_an_applicant_out() -> Result<(), BoxError> {
 
 #[test]
 fn accepted_mistakes_pass_until_they_are_mended() -> Result<(), BoxError> {
-    let accepted = [on_home("rent"), on_home("own")];
+    let accepted = [cause_on_home("rent"), cause_on_home("own")];
     let report = |form: Portal| -> Result<_, BoxError> {
         Ok(explore(&start(), 1_000, &form)?.report_by_mistake(&[], &accepted, &form)?)
     };
@@ -240,14 +243,6 @@ fn an_error_during_a_way_to_finish_does_not_lose_the_search() -> Result<(), BoxE
     Ok(())
 }
 
-fn on(screen: &str, saved: &[u8]) -> State {
-    State {
-        screen: screen.into(),
-        saved: saved.into(),
-        is_ending: screen == "done",
-    }
-}
-
 /// Going back makes the payment expire, and then it's always refused.
 struct Expiring;
 
@@ -261,7 +256,7 @@ impl Form for Expiring {
 
     fn next(&self, state: State, action: String) -> Result<State, BoxError> {
         Ok(match action.as_str() {
-            "continue" => on("payment", &state.saved),
+            "continue" => on("payment", state.saved),
             "back" => on("details", b"expired"),
             _ if state.saved == b"expired" => state,
             _ => on("done", b""),
