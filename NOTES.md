@@ -30,19 +30,35 @@
 ## Other rules
 - Two states are the same only if their screens, saved bytes and ending flags are all equal.
 - A state that offers no actions, and isn't an ending, is a trap.
-- Endings cost no budget. A budget of 0 is allowed, and leaves the start open unless it's an ending.
+- The budget is spent on the nearest states first, and on none twice. Endings cost none. A budget of
+  0 is allowed, and leaves the start open unless it's an ending.
 - A screen that the form shows and the caller didn't list is explored and judged like any other.
 - Among routes of the same length, the one whose actions the form listed first is given. That goes
   by the first click where they differ, and holds for ways to finish too, whichever endings they
   lead to. States, findings and mistakes are listed nearest first, with ties broken in the same way.
 - Unreached screens, and accepted entries that match nothing, are in the caller's order, once each.
-- An ending that the search didn't find has no way to finish, like any other such state.
-- A mistake counts a state once, even if the state lists the action twice.
-- A mistake at the start is sure, and has the start's screen, a count of 0 and a route of no clicks.
-- An accepted mistake's route isn't printed, but it's in the data.
-- The report by mistake prints the mistakes that aren't accepted, the accepted ones, the entries that
-  match nothing, the number of unknown states, the route to the nearest of them and the unreached
-  screens, in that order.
+- A state that the search didn't find has no verdict, route or way to finish, even if it's an
+  ending.
+- An ending's way to finish has no clicks. A way is known to be the quickest unless explored clicks
+  lead from its first state to an open one in at least two fewer clicks than the way has.
+- `replay` takes any route, whether or not a person can get to its first state. It fails at a click
+  that isn't offered, leads to another state or comes after an ending.
+- The report by screen has one finding for each screen's traps, and one for its unknown states. Each
+  counts those states, has a route to the nearest, and marks the first on it that has their verdict.
+- A sure mistake counts only its clicks from states that can finish. A mistake counts a state once,
+  even if the state lists the action twice.
+- A mistake at the start is sure, and has the start's screen, no action, a count of 0 and a route of
+  no clicks.
+- An accepted entry matches by its two names alone, and changes no verdict. Its mistake's route
+  isn't printed, but it's in the data.
+- The route to an unknown state isn't a mistake, can't be accepted and changes no outcome.
+- The report by mistake prints the mistakes that aren't accepted, the accepted ones, the entries
+  that match nothing, the number of unknown states, the route to the nearest of them and the
+  unreached screens, in that order. Whenever a state is unknown, a line about an entry that matches
+  nothing or about unreached screens says "within the budget".
+- A name is printed in quotes, with Rust's escapes, if it's empty, has stray spaces or the report's
+  own punctuation, or has a character that can't be seen. That covers a line break and all that
+  Unicode calls default ignorable. Accents and other marks that can be seen stay as they are.
 - The saved bytes before and after a mistake's last click are each printed as a name would be if
   they're valid UTF-8, and otherwise in hex.
 - A search does no work for ways to finish until one is asked for.

@@ -18,7 +18,7 @@ pub fn screens() -> Vec<String> {
 
 #[derive(Clone, Copy, PartialEq)]
 pub enum Portal {
-    /// Has two faults, which are marked below. One strands people, and one leaves a screen unreached.
+    /// Has two faults, marked below. One strands people, and one leaves a screen unreached.
     Faulty,
     Mended,
 }

@@ -79,6 +79,16 @@ fn the_report_by_screen_shows_the_traps_and_the_unreached_screen() -> Result<(),
     Ok(())
 }
 
+#[test]
+fn a_report_that_cannot_be_printed_gives_its_error() -> Result<(), BoxError> {
+    let mut report = explore(&start(), 1_000, &Portal::Faulty)?.report(&[], &Portal::Faulty)?;
+    // The route now stops short of its turning point.
+    report.traps[0].route.clicks.clear();
+    let error = report.text().unwrap_err();
+    assert_eq!(report.to_string(), format!("<{error}>"));
+    Ok(())
+}
+
 fn cause_on_home(action: &str) -> Cause {
     Cause {
         screen: "home".into(),
