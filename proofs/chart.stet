@@ -89,8 +89,6 @@ pub proof fn Chart.start_reaches(self, from: Size, to: Size) {
 pub proof fn Chart.has_earlier_link(self, id: Size) {
   require 0 < id < @states.size
   claim any from in 0..id { is_link(@links, from, id) }
-
-  if @tree.arrivals[id] is some(arrival) { prove is_link(@links, arrival.from, id) }
 }
 
 // A way through the form is a way along the links, click for click, unless it leaves an open state.
